@@ -1,0 +1,85 @@
+// Points, and the ways that a piece may be laid down. Every coordinate is a whole number, so the
+// rules never have to decide what's close enough.
+
+// The length of a cell's side. It's fine enough for cuts that don't follow the grid's lines.
+pub const cell_side = 100
+
+pub data Point { x: Int = 0, y: Int = 0 }
+
+pub fn Point.plus(self, other: Point) -> Point { Point { x: @x + other.x, y: @y + other.y } }
+pub fn Point.minus(self, other: Point) -> Point { Point { x: @x - other.x, y: @y - other.y } }
+
+// Twice the area of a triangle. It's positive if the corners run clockwise on the screen, negative
+// in a mirror, and zero if they're in line.
+pub fn twist(a: Point, b: Point, c: Point) -> Int {
+  (b.x - a.x) * (c.y - a.y) - (b.y - a.y) * (c.x - a.x)
+}
+
+// The x axis points right. The y axis is one step clockwise from it, so it slants on the triangular
+// grid, where a step is a sixth of a circle.
+pub table Grid | steps: Int {
+  square       | 4
+  triangular   | 6
+}
+
+// Turns a point clockwise about the origin.
+fn Grid.rotate(self, point: Point, turn: Int) -> Point {
+  (x, y) = (point.x, point.y)
+  match (self, turn.floor_mod(@steps)) {
+    (:square, 1) => Point { x: -y, y: x }
+    (:square, 2) | (:triangular, 3) => Point { x: -x, y: -y }
+    (:square, 3) => Point { x: y, y: -x }
+    (:triangular, 1) => Point { x: -y, y: x + y }
+    (:triangular, 2) => Point { x: -x - y, y: x }
+    (:triangular, 4) => Point { x: y, y: -x - y }
+    (:triangular, 5) => Point { x: x + y, y: -x }
+    else => point
+  }
+}
+
+// A piece is turned by some steps and then slid. There's no way to write a reflection.
+pub data Placement { turn: Int = 0, shift: Point = Point {} }
+
+pub fn Grid.place(self, point: Point, placement: Placement) -> Point {
+  @rotate(point, placement.turn).plus(placement.shift)
+}
+
+pub fn Grid.place_all(self, points: [Point], placement: Placement) -> List<Point> {
+  points.map(point => @place(point, placement))
+}
+
+// The placement with this turn that takes one point to another.
+pub fn Grid.taking(self, from: Point, to: Point, turn: Int) -> Placement {
+  claim @place(from, result) == to and result.turn == turn
+
+  Placement { turn, shift: to.minus(@rotate(from, turn)) }
+}
+
+pub fn Placement.slid(self, by: Point) -> Placement {
+  Placement { turn: @turn, shift: @shift.plus(by) }
+}
+
+pub proof fn never_mirrors(grid: Grid, placement: Placement, a: Point, b: Point, c: Point) {
+  claim twist(grid.place(a, placement), grid.place(b, placement), grid.place(c, placement))
+    == twist(a, b, c)
+}
+
+spec fn squared_length(grid: Grid, x: Int, y: Int) -> Int {
+  if grid == :square { x * x + y * y } else { x * x + x * y + y * y }
+}
+
+proof fn turning_keeps_length(x: Int, y: Int) {
+  claim squared_length(:triangular, -y, x + y) == squared_length(:triangular, x, y)
+  claim squared_length(:triangular, -x - y, x) == squared_length(:triangular, x, y)
+  claim squared_length(:triangular, -x, -y) == squared_length(:triangular, x, y)
+  claim squared_length(:triangular, y, -x - y) == squared_length(:triangular, x, y)
+  claim squared_length(:triangular, x + y, -x) == squared_length(:triangular, x, y)
+}
+
+pub proof fn never_stretches(grid: Grid, placement: Placement, a: Point, b: Point) {
+  spec (from, to) = (grid.place(a, placement), grid.place(b, placement))
+  claim squared_length(grid, to.x - from.x, to.y - from.y)
+    == squared_length(grid, b.x - a.x, b.y - a.y)
+
+  turning_keeps_length(b.x - a.x, b.y - a.y)
+}
