@@ -1,0 +1,84 @@
+// Polygons, and the test of whether some of them fill another exactly.
+import ./edge { Edge, winding }
+import ./grid { Grid, Placement, Point, cell_side, twist }
+
+// The corners of a piece or an outline, clockwise on the screen.
+pub type Polygon = List<Point>
+
+pub fn edges(polygon: [Point]) -> List<Edge> {
+  List.filled_by(polygon.size, i => Edge { from: polygon[i], to: polygon[(i + 1) % polygon.size] })
+}
+
+pub fn double_area(polygon: [Point]) -> Int {
+  edges(polygon).sum(side => twist(Point {}, side.from, side.to))
+}
+
+// A point on a side that two polygons share is covered by just one of them.
+pub fn covers(polygon: [Point], point: Point) -> Bool {
+  claim result == (winding(edges(polygon), point) != 0)
+
+  edges(polygon).sum(side => side.crossing(point)) != 0
+}
+
+// Whether the pieces cover the outline with no gap, no overlap and nothing sticking out. If they
+// do, each stretch of a piece's side is matched by a neighbor's or by the outline's, and they all
+// cancel.
+pub fn fills(pieces: [Polygon], outline: [Point]) -> Bool {
+  claim if result { is_covered_once(pieces, outline) }
+
+  var sides = List<Edge>()
+  border = edges(outline)
+  for i, side in border {
+    invariant every point: Point { winding(sides, point) == -winding(border[..i], point) }
+
+    prove every point: Point { winding([side.reversed()], point) == -winding([side], point) } by {
+      edge.reversing_negates(side, point)
+    }
+
+    sides.push(side.reversed())
+  }
+
+  for i, piece in pieces {
+    invariant every point: Point {
+      winding(sides, point) == layers(pieces[..i], point) - winding(border, point)
+    }
+
+    sides.extend(edges(piece))
+  }
+
+  edge.cancel_out(sides)
+}
+
+// Each point in the outline is under one piece, and each point outside it is under none.
+pub spec fn is_covered_once(pieces: [Polygon], outline: [Point]) -> Bool {
+  every point: Point { layers(pieces, point) == winding(edges(outline), point) }
+}
+
+spec fn layers(pieces: [Polygon], point: Point) -> Int {
+  pieces.sum(piece => winding(edges(piece), point))
+}
+
+// The leftmost of the topmost points. It's always a corner of the shape that they make.
+pub fn first_corner(points: [Point]) -> Point {
+  points.min_by(point => (point.y, point.x)) else panic("a shape has no corners")
+}
+
+// How to turn and slide the pieces, all as one, so that they fill the outline.
+pub fn way_into(grid: Grid, pieces: [Polygon], outline: [Point]) -> Placement? {
+  for turn in 0..grid.steps {
+    corners = grid.place_all(pieces.flatten(), Placement { turn })
+    way = Placement { turn, shift: first_corner(outline).minus(first_corner(corners)) }
+    if fills(pieces.map(piece => grid.place_all(piece, way)), outline) { return way }
+  }
+
+  none
+}
+
+// Reads a polygon such as "00 20 02", in which each corner is an x and a y in whole cells.
+pub fn sketch(corners: Str) -> Polygon {
+  corners.words().list().map(word => Point { x: cells(word[0]), y: cells(word[1]) })
+}
+
+fn cells(digit: u8) -> Int {
+  cell_side * (digit.to_digit(10) else panic("a corner isn't two digits"))
+}
