@@ -40,7 +40,21 @@ fn Grid.rotate(self, point: Point, turn: Int) -> Point {
 // A piece is turned by some steps and then slid. There's no way to write a reflection.
 pub data Placement { turn: Int = 0, shift: Point = Point {} }
 
+// Where a point lands, in numbers that can't overflow.
+pub spec fn Grid.landing(self, point: Point, placement: Placement) -> (Int, Int) {
+  (x, y) = @turned(point, placement.turn.floor_mod(@steps))
+  (x + placement.shift.x, y + placement.shift.y)
+}
+
+spec fn Grid.turned(self, point: Point, steps: Int) -> (Int, Int) {
+  if steps <= 0 { return (point.x, point.y) }
+  (x, y) = @turned(point, steps - 1)
+  (-y, if self == :square { x } else { x + y })
+}
+
 pub fn Grid.place(self, point: Point, placement: Placement) -> Point {
+  claim (result.x, result.y) == @landing(point, placement)
+
   @rotate(point, placement.turn).plus(placement.shift)
 }
 

@@ -1,0 +1,160 @@
+// Pieces and the hinges between them. A piece is known by its place in the list, and every point
+// here is where it lies in the first figure.
+import ./grid { Grid, Placement, Point }
+import ./polygon { Polygon }
+
+pub data Hinge { first: Int, second: Int, at: Point } where 0 <= first < second
+
+pub type Refusal = corners_apart | already_joined
+
+// Pieces that are joined make a group, and the first of them is its handle. The chain is whole when
+// there's just one group.
+pub type Chain {
+  pub readonly grid: Grid,
+  pub readonly pieces: List<Polygon>,
+  pub readonly hinges: List<Hinge>,
+  // The handle of each piece's group.
+  pub readonly handles: List<Int>,
+  // For each hinge, which pieces were on its second side when it was pinned.
+  wings: List<List<Bool>>,
+}
+  claim @handles.size == @pieces.size > 0 and @wings.size == @hinges.size
+  claim every piece, handle in @handles { 0 <= handle <= piece and @handles[handle] == handle }
+  claim every hinge in @hinges {
+    joins_corners(hinge, @pieces) and @handles[hinge.first] == @handles[hinge.second]
+  }
+  claim @hinges.size + group_count(@handles) == @pieces.size
+
+  // A group is really connected: no piece can be parted from its handle without breaking a hinge.
+  claim every lifted: List<Bool> {
+    if lifted.size == @pieces.size and breaks_none(lifted, @hinges) {
+      every piece, handle in @handles { lifted[piece] == lifted[handle] }
+    }
+  }
+  claim every i, wing in @wings {
+    wing.size == @pieces.size
+      and wing[@hinges[i].second]
+      and not wing[@hinges[i].first]
+      and breaks_none(wing, @hinges[..i])
+  }
+
+spec fn group_count(handles: [Int]) -> Int {
+  range_list(0, handles.size).sum(piece => if handles[piece] == piece { 1 } else { 0 })
+}
+
+// Whether these pieces can be lifted away from the others with every hinge still in one piece.
+spec fn breaks_none(lifted: [Bool], hinges: [Hinge]) -> Bool {
+  every hinge in hinges { lifted[hinge.first] == lifted[hinge.second] }
+}
+
+fn joins_corners(hinge: Hinge, pieces: [Polygon]) -> Bool {
+  hinge.second < pieces.size
+    and pieces[hinge.first].has(hinge.at)
+    and pieces[hinge.second].has(hinge.at)
+}
+
+pub fn Chain.new(grid: Grid, take pieces: List<Polygon>) -> Chain {
+  require pieces.size > 0
+
+  handles = List.filled_by(pieces.size, piece => piece)
+  Chain { grid, pieces, hinges: [], handles, wings: [] }
+}
+
+pub fn Chain.are_joined(self, piece: Int, other: Int) -> Bool { @handles[piece] == @handles[other] }
+
+pub fn Chain.is_whole(self) -> Bool {
+  claim result == (@hinges.size == @pieces.size - 1)
+
+  @handles.all(handle => handle == 0)
+}
+
+pub fn Chain.pin(edit self, hinge: Hinge) {
+  claim succeeds
+    == old (joins_corners(hinge, @pieces) and not @are_joined(hinge.first, hinge.second))
+  claim if fails { identical(self, old self) } else { @hinges == old @hinges + [hinge] }
+  claim @pieces == old @pieces and @grid == old @grid
+
+  if not joins_corners(hinge, @pieces) { fail Refusal.corners_apart }
+  if @are_joined(hinge.first, hinge.second) { fail Refusal.already_joined }
+  (near, far) = (@handles[hinge.first], @handles[hinge.second])
+  @wings.push(@handles.map(handle => handle == far))
+  @handles = merged(@handles, min(near, far), max(near, far))
+  @hinges.push(hinge)
+}
+
+fn merged(handles: [Int], kept: Int, dropped: Int) -> List<Int> {
+  proved require 0 <= kept < dropped < handles.size
+    and handles[kept] == kept
+    and handles[dropped] == dropped
+  claim group_count(result) == group_count(handles) - 1
+
+  handles.map(handle => if handle == dropped { kept } else { handle })
+}
+
+pub fn Chain.unpin(edit self, hinge: Hinge) {
+  self = pinned(@grid, @pieces, @hinges.filter(other => other != hinge)) catch _ {
+    panic("a chain was refused with fewer hinges")
+  }
+}
+
+pub fn pinned(grid: Grid, pieces: [Polygon], hinges: [Hinge]) -> Chain {
+  var chain = Chain(grid, pieces.list())
+  for hinge in hinges { chain.pin(hinge) }
+  chain
+}
+
+// Every hinge that could go where two pieces' corners meet.
+pub fn Chain.possible_hinges(self) -> List<Hinge> {
+  var found = List<Hinge>()
+  for second, piece in @pieces {
+    for first in 0..second {
+      for at in piece {
+        if @pieces[first].has(at) { found.push(Hinge { first, second, at }) }
+      }
+    }
+  }
+
+  found
+}
+
+pub fn Chain.laid(self, placements: [Placement]) -> List<Polygon> {
+  List.filled_by(@pieces.size, piece => @grid.place_all(@pieces[piece], placements[piece]))
+}
+
+// Whether every two pinned corners are at the same point, when the pieces are laid like this.
+pub spec fn Chain.holds(self, placements: [Placement]) -> Bool {
+  placements.size == @pieces.size and every hinge in @hinges { is_shut(@grid, hinge, placements) }
+}
+
+spec fn is_shut(grid: Grid, hinge: Hinge, placements: [Placement]) -> Bool {
+  grid.landing(hinge.at, placements[hinge.first])
+    == grid.landing(hinge.at, placements[hinge.second])
+}
+
+// Turns each piece as wanted and puts each handle where it's wanted. The pins decide the rest.
+pub fn Chain.hang(self, wanted: [Placement]) -> List<Placement> {
+  require wanted.size == @pieces.size
+  claim @holds(result)
+  claim every piece, placement in result { placement.turn == wanted[piece].turn }
+  claim every handle in @handles { result[handle] == wanted[handle] }
+
+  var placements = wanted.list()
+  for i, hinge in @hinges {
+    invariant placements.size == @pieces.size
+    invariant every piece, placement in placements { placement.turn == wanted[piece].turn }
+    invariant every earlier in @hinges[..i] { is_shut(@grid, earlier, placements) }
+
+    gap = @grid.place(hinge.at, placements[hinge.first])
+      .minus(@grid.place(hinge.at, placements[hinge.second]))
+    placements = List.filled_by(placements.size, piece => if @wings[i][piece] {
+      placements[piece].slid(gap)
+    } else {
+      placements[piece]
+    })
+  }
+
+  List.filled_by(placements.size, piece => {
+    handle = @handles[piece]
+    placements[piece].slid(wanted[handle].shift.minus(placements[handle].shift))
+  })
+}
