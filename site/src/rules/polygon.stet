@@ -58,8 +58,19 @@ spec fn layers(pieces: [Polygon], point: Point) -> Int {
   pieces.sum(piece => winding(edges(piece), point))
 }
 
+// The least and the greatest x and y.
+pub fn bounds(points: [Point]) -> (Point, Point) {
+  var low = points[0], high = points[0]
+  for point in points {
+    low = Point { x: min(low.x, point.x), y: min(low.y, point.y) }
+    high = Point { x: max(high.x, point.x), y: max(high.y, point.y) }
+  }
+
+  (low, high)
+}
+
 // The leftmost of the topmost points. It's always a corner of the shape that they make.
-pub fn first_corner(points: [Point]) -> Point {
+fn first_corner(points: [Point]) -> Point {
   points.min_by(point => (point.y, point.x)) else panic("a shape has no corners")
 }
 
