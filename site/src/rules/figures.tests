@@ -2,7 +2,7 @@ import ./mesh { outline_of, tiles_in }
 import ./polygon { double_area, fills, way_into }
 
 test "every figure is one piece made of whole tiles, with its family's area" {
-  Family { grid, figures } = families[each(0..families.size)]
+  Family { grid, figures, .. } = families[each(0..families.size)]
   for figure in figures + figures.map(it => facing_back(grid, it)) {
     tiles = tiles_in(grid, figure.outline)
     expect fills(tiles.map(tile => tile.corners), figure.outline)
@@ -12,7 +12,7 @@ test "every figure is one piece made of whole tiles, with its family's area" {
 }
 
 test "no two figures are alike, even turned or in a mirror" {
-  Family { grid, figures } = families[each(0..families.size)]
+  Family { grid, figures, .. } = families[each(0..families.size)]
   for i, figure in figures {
     for other in figures[..i] {
       expect way_into(grid, [figure.outline], other.outline) is none

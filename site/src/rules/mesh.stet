@@ -12,9 +12,9 @@ pub fn Tile.corner_sum(self) -> Point { @corners[0].plus(@corners[1]).plus(@corn
 pub fn tiles_in(grid: Grid, outline: [Point]) -> List<Tile> {
   (low, high) = bounds(outline)
   var tiles = List<Tile>()
-  for y in low.y..high.y by cell_side {
-    for x in low.x..high.x by cell_side {
-      for tile in tiles_of_cell(grid, Point { x, y }) {
+  for row in low.y.floor_div(cell_side)..high.y.ceil_div(cell_side) {
+    for column in low.x.floor_div(cell_side)..high.x.ceil_div(cell_side) {
+      for tile in tiles_of_cell(grid, Point { x: column * cell_side, y: row * cell_side }) {
         sum = tile.corner_sum()
         if covers(outline, Point { x: sum.x / 3, y: sum.y / 3 }) { tiles.push(tile) }
       }
@@ -53,8 +53,7 @@ fn find_neighbors(edit tiles: [Tile]) {
 
 // The outline of some tiles. It's none if they're apart, have a hole or pinch to a point.
 pub fn outline_of(tiles: [Tile], chosen: [Int]) -> Polygon? {
-  sides = chosen.flat_map(tile => edges(tiles[tile].corners))
-  border = sides.filter(side => not sides.has(side.reversed()))
+  border = border_of(tiles, chosen)
   var path: List<Edge> = [try border.first()]
   while path.size < border.size {
     [next] = border.filter(side => side.from == path[path.size - 1].to) else return none
@@ -69,3 +68,12 @@ pub fn outline_of(tiles: [Tile], chosen: [Int]) -> Polygon? {
 
   corners
 }
+
+fn border_of(tiles: [Tile], chosen: [Int]) -> List<Edge> {
+  chosen.flat_map(tile => {
+    neighbors = tiles[tile].neighbors.filter(neighbor => chosen.has(neighbor))
+    edges(tiles[tile].corners).filter(side => not neighbors.any(it => tiles[it].has_side(side)))
+  })
+}
+
+fn Tile.has_side(self, side: Edge) -> Bool { @corners.has(side.from) and @corners.has(side.to) }
