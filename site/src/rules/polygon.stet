@@ -70,7 +70,7 @@ pub fn bounds(points: [Point]) -> (Point, Point) {
 }
 
 // The leftmost of the topmost points. It's always a corner of the shape that they make.
-fn first_corner(points: [Point]) -> Point {
+pub fn first_corner(points: [Point]) -> Point {
   points.min_by(point => (point.y, point.x)) else panic("a shape has no corners")
 }
 

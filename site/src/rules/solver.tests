@@ -1,0 +1,36 @@
+import ./chain { pinned }
+import ./puzzles { Code }
+
+// Every way to join four pieces with three hinges.
+fn whole_chains(puzzle: Dissection) -> List<Chain> {
+  hinges = puzzle.chain.possible_hinges()
+  var chains = List<Chain>()
+  for i, a in hinges {
+    for j, b in hinges[..i] {
+      for c in hinges[..j] {
+        chains.push(pinned(puzzle.chain.grid, puzzle.chain.pieces, [a, b, c]) catch _ { continue })
+      }
+    }
+  }
+
+  chains
+}
+
+fn closes_by_some_turns(chain: Chain, puzzle: Dissection) -> Bool {
+  steps = chain.grid.steps
+  all_turns = List.filled_by(steps.pow(3), n => [0, n, n / steps, n / steps / steps])
+  all_turns.any(turns => Dissection.of(chain, puzzle.first, puzzle.second, turns) is not none)
+}
+
+test "just four of the ways to hinge Dudeney's pieces close into the square" {
+  puzzle = Code.classic.build()
+  expect whole_chains(puzzle).count(chain => close(chain, puzzle) is not none) == 4
+}
+
+test "the solver agrees with trying every turn of every piece" {
+  set_time_limit(120s)
+  puzzle = Code.fresh(4, each(0..8)).build()
+  for chain in whole_chains(puzzle) {
+    expect (close(chain, puzzle) is not none) == closes_by_some_turns(chain, puzzle)
+  }
+}
