@@ -35,12 +35,15 @@ fn middle_of(rig: Rig, pose: [Stance]) -> Vector {
 // A hinge could reach its angle either way round. This picks the way that a real one would go, in
 // which the two pinned corners don't pass through each other.
 fn unwind(rig: Rig, edit pose: [Stance]) {
-  pose[0].angle = shortest(pose[0].angle)
   for link in rig.links {
     opening = (rig.inward(link.child, link.at) - rig.inward(link.parent, link.at)).floor_mod(tau)
     swung = (opening + pose[link.child].angle - pose[link.parent].angle).floor_mod(tau)
     pose[link.child].angle = pose[link.parent].angle + swung - opening
   }
+
+  // The chain as a whole spins as little as it can.
+  spin = pose.sum(stance => stance.angle) / F64(pose.size)
+  for edit stance in pose { stance.angle += shortest(spin) - spin }
 }
 
 // The film begins by resting on the second figure, since that's where a player finishes.
