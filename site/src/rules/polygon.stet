@@ -9,6 +9,8 @@ pub fn edges(polygon: [Point]) -> List<Edge> {
   List.filled_by(polygon.size, i => Edge { from: polygon[i], to: polygon[(i + 1) % polygon.size] })
 }
 
+pub fn slid(polygon: [Point], by: Point) -> Polygon { polygon.map(corner => corner.plus(by)) }
+
 pub fn double_area(polygon: [Point]) -> Int {
   edges(polygon).sum(side => twist(Point {}, side.from, side.to))
 }
