@@ -4,6 +4,7 @@
 
 :root {
   --font-heading: "Iowan Old Style", "Palatino Linotype", Palatino, Georgia, serif;
+  --font-size: 1rem;
   --radius: 10px;
   --paper: light-dark(#f7f1e5, #171513);
   --mat: #143642;
@@ -37,3 +38,52 @@ main { max-width: 78rem; margin: 0 auto; padding: 0 1.5rem 3rem }
 .leaf { stroke: var(--brass); stroke-width: 7 }
 .pin { fill: var(--brass); stroke: var(--brass-edge); stroke-width: 2.5 }
 .rivet { fill: var(--brass-edge) }
+
+/* The bench is the mat, with a bar above it and a bar below. */
+.bench {
+  display: grid;
+  grid-template: auto minmax(0, 1fr) auto / minmax(0, 1fr);
+  height: clamp(26rem, 100dvh - 8.5rem, 50rem);
+  border-radius: 18px;
+  overflow: hidden;
+  background: radial-gradient(ellipse at 50% 40%, #1b4654, var(--mat) 75%);
+  color: var(--chalk);
+  box-shadow: 0 14px 36px -16px #0009;
+}
+
+.bench > header, .bench > footer {
+  display: flex;
+  align-items: center;
+  justify-content: space-between;
+  gap: 0.5rem 1rem;
+  padding: 0.6rem 1.25rem;
+  background: var(--mat-shade);
+}
+
+.bench > footer { min-height: 4.25rem }
+.bench h2 { margin: 0; font: 600 1.4rem var(--font-heading); color: inherit }
+.bench h2::first-letter { text-transform: uppercase }
+.bench p { margin: 0 }
+
+.tray { display: flex; align-items: center; gap: 0.3rem; white-space: nowrap }
+.tray span { margin-left: 0.3rem }
+.tray i { width: 0.85rem; aspect-ratio: 1; border: 1.5px solid var(--brass); border-radius: 50% }
+.tray i.pinned { background: radial-gradient(var(--brass-edge) 22%, var(--brass) 28%) }
+
+.mat { width: 100%; height: 100%; touch-action: none; user-select: none; -webkit-user-select: none }
+.mat :focus { outline: none }
+.ruling { fill: none; stroke: #ffffff1c; stroke-width: 1.5 }
+.first-figure { fill: #0000001f; stroke: #f4eedd55; stroke-width: 2; stroke-dasharray: 2 8; stroke-linecap: round }
+.second-figure { fill: #04151b66; stroke: var(--chalk); stroke-width: 4; stroke-linejoin: round }
+.caption { fill: var(--chalk); font: italic 30px var(--font-heading); text-anchor: middle; opacity: 0.8 }
+.mat .pieces { filter: drop-shadow(0 5px 5px #0006) }
+
+.socket { cursor: pointer }
+.socket .reach { fill: transparent }
+.socket .ring { fill: var(--mat-shade); stroke: #fff; stroke-width: 3.5; transition: stroke-width 0.12s }
+.socket.used .ring { fill: none; stroke: none }
+.socket:hover .ring, .socket:focus-visible .ring { stroke: #fff; stroke-width: 6 }
+.socket:hover .reach, .socket:focus-visible .reach { fill: #ffffff40 }
+
+.pair { width: 2.5rem; height: 2.5rem; flex: none }
+.pair .piece:not(.lit) { fill: #8884; stroke: none }

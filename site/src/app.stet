@@ -1,6 +1,8 @@
 // A puzzle in which the player pins pieces into a chain that closes into two figures.
+import ./bench { Bench }
 import ./drawing { Loop }
 import ./rules/classic
+import ./sockets { PairMenu }
 
 const emblem = classic.triangle_to_square()
 
@@ -13,5 +15,7 @@ view Page() {
         <p>"One chain, two figures. You choose the hinges."</p>
       </hgroup>
     </header>
+    <Bench/>
+    <PairMenu/>
   </main>
 }

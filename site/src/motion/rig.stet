@@ -3,7 +3,7 @@ import math { tau }
 import ../rules/chain { Chain }
 import ../rules/grid { Placement, Point }
 import ../rules/links { Link, links_from }
-import ./vector { Vector }
+import ./vector { Vector, drawn }
 
 // Where one piece's middle is, and how far the piece has turned.
 pub data Stance { middle: Vector, angle: F64 }
@@ -13,7 +13,7 @@ pub type Pose = List<Stance>
 pub type Rig { pub readonly chain: Chain, pub readonly links: List<Link>, middles: List<Vector> }
 
 pub fn Rig.new(chain: Chain) -> Rig {
-  middles = chain.pieces.map(piece => mean(piece.map(corner => Vector.of(chain.grid, corner))))
+  middles = chain.pieces.map(piece => mean(drawn(chain.grid, piece)))
   Rig { chain, links: links_from(chain, chain.handles), middles }
 }
 

@@ -12,6 +12,10 @@ pub fn Vector.of(grid: Grid, point: Point) -> Vector {
   if grid == :square { Vector { x, y } } else { Vector { x: x + y / 2.0, y: y * row_height } }
 }
 
+pub fn drawn(grid: Grid, points: [Point]) -> List<Vector> {
+  points.map(point => Vector.of(grid, point))
+}
+
 // The nearest point whose coordinates are multiples of `spacing`.
 pub fn Vector.on_grid(self, grid: Grid, spacing: Int) -> Point {
   y = if grid == :square { @y } else { @y / row_height }

@@ -47,8 +47,12 @@ fn find_puzzle(family: Family, piece_count: Int, edit rng: Rng) -> Dissection? {
   rng.shuffle(edit partners)
   chosen = try partners.pop()
   for partner in partners {
-    (first, second) = if rng.chance(0.5) { (chosen, partner) } else { (partner, chosen) }
-    var knife = Cutter(family.grid, first, second, piece_count)
+    var knife = if rng.chance(0.5) {
+      Cutter(family.grid, chosen, partner, piece_count)
+    } else {
+      Cutter(family.grid, partner, chosen, piece_count)
+    }
+
     if knife.search(edit rng) is some(puzzle) { return puzzle }
   }
 

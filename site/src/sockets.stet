@@ -1,0 +1,82 @@
+// The places where corners meet, which the player presses to put hinges in and take them out.
+import widgets/menus
+import ./drawing { paint, points_text, view_box }
+import ./game
+import ./motion/vector { Bounds, Vector, drawn }
+import ./rules/chain { Hinge }
+import ./rules/grid { Point }
+
+live sockets = game.board.reachable_hinges()
+  .sorted_by(hinge => (hinge.at.y, hinge.at.x))
+  .group_by(hinge => hinge.at)
+
+// Where three or more corners meet, a menu asks which two to pin.
+var asking: Point? = none
+
+fn press(at: Point) {
+  if @sockets.get(at) is some([only]) { game.toggle(only) } else { @asking = at }
+}
+
+fn describe(hinge: Hinge) -> Text {
+  verb = if game.board.chain.hinges.has(hinge) { "Unpin" } else { "Pin" }
+  "{verb} {paint(hinge.first).name} and {paint(hinge.second).name}"
+}
+
+pub view Sockets() {
+  for i, at in @sockets.keys() key "{at.x} {at.y}" {
+    hinges = @sockets.get(at) else continue
+    place = Vector.of(game.board.chain.grid, at)
+    purpose = if hinges is [only] { describe(only) } else { "Choose pieces to pin" }
+    <g
+      id="socket-{at.x}-{at.y}"
+      class="socket"
+      class.used={hinges.any(hinge => game.board.chain.hinges.has(hinge))}
+      role="button"
+      tabindex="0"
+      aria-label="{purpose} at corner {i + 1}"
+      aria-haspopup={if hinges.size > 1 { "menu" }}
+      on.click={press(at)}
+      on.keydown.enter.prevent={press(at)}
+      on.keydown.space.prevent={press(at)}
+    >
+      <circle class="reach" cx={place.x} cy={place.y} r="28"/>
+      <circle class="ring" cx={place.x} cy={place.y} r="11"/>
+    </g>
+  }
+}
+
+pub view PairMenu() {
+  at = @asking else return
+  hinges = @sockets.get(at) else return
+  chain = game.board.chain
+
+  <menus.ContextMenu
+    anchor={:element("#socket-{at.x}-{at.y}")}
+    popup_label="Which two pieces?"
+    on.close={@asking = none}
+  >
+    for hinge in hinges key "{hinge.first} {hinge.second}" {
+      would_make_ring = chain.are_joined(hinge.first, hinge.second) and not chain.hinges.has(hinge)
+      <menus.MenuItem disabled={would_make_ring} on.click={game.toggle(hinge)}>
+        <Pair hinge={hinge}/>
+        {describe(hinge)}
+        if would_make_ring { " (already joined)" }
+      </menus.MenuItem>
+    }
+  </menus.ContextMenu>
+}
+
+// A small map of the two pieces, so that nobody has to go by the names of colors.
+view Pair(hinge: Hinge) {
+  shapes = game.board.chain.pieces.map(piece => drawn(game.board.chain.grid, piece))
+
+  <svg class="pair" viewBox={view_box(Bounds.around(shapes.flatten()))} aria-hidden="true">
+    for piece, corners in shapes key piece {
+      <polygon
+        class="piece {paint(piece).name}"
+        class.lit={piece == hinge.first or piece == hinge.second}
+        points={points_text(corners)}
+      />
+    }
+  </svg>
+}

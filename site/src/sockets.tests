@@ -1,0 +1,43 @@
+import test_tabs { css, open_tab, role }
+import ./reading { corners }
+
+with test_tabs
+
+test "the page opens with a heart in pieces and the outline of a fish" {
+  tab = open_tab("/")
+  expect tab.texts(css(".caption")) == ["heart", "fish"]
+  expect tab.count(css(".mat .piece")) == 3 and tab.count(css(".socket")) == 6
+  expect corners(tab, ".mat .blue") == [(-100, 300), (-200, 400), (-300, 300)]
+  expect corners(tab, ".second-figure")[..4] == [(200, 100), (300, 200), (400, 200), (500, 100)]
+}
+
+test "a ring takes a hinge, and gives it back" {
+  tab = open_tab("/")
+  tab.click("Pin red and blue at corner 6")
+  expect tab.texts(css(".tray")) == ["1 of 2 hinges"] and tab.count(css(".tray .pinned")) == 1
+
+  // One leaf points up and left into the red piece, and the other down and left into the blue.
+  expect corners(tab, ".mat .leaf") == [(-110, 275), (-100, 300), (-125, 310)]
+  tab.press_in("Unpin red and blue at corner 6", "enter")
+  expect tab.texts(css(".tray")) == ["0 of 2 hinges"] and tab.count(css(".mat .hinge")) == 0
+}
+
+test "a whole chain takes no more hinges, and the page says why" {
+  tab = open_tab("/")
+  tab.click("Pin red and blue at corner 6")
+  tab.click("Pin yellow and blue at corner 4")
+  expect tab.has_text(role(:status), "That's one chain.")
+  tab.click("Pin red and yellow at corner 1")
+  expect tab.has_text(role(:status), "The red and yellow pieces are already joined.")
+  expect tab.count(css(".mat .hinge")) == 2
+  tab.click("Unpin red and blue at corner 6")
+  expect tab.has_text(role(:status), "Click a ring")
+}
+
+test "in a tall window the outline goes below, and the hinges stay" {
+  tab = open_tab("/")
+  tab.click("Pin red and blue at corner 6")
+  tab.resize(390, 800)
+  expect corners(tab, ".second-figure")[0] == (-500, 600)
+  expect tab.count(css(".mat .hinge")) == 1
+}
