@@ -10,7 +10,11 @@ pub data Stance { middle: Vector, angle: F64 }
 
 pub type Pose = List<Stance>
 
-pub type Rig { pub readonly chain: Chain, pub readonly links: List<Link>, middles: List<Vector> }
+pub type Rig {
+  pub readonly chain: Chain,
+  pub readonly links: List<Link>,
+  pub readonly middles: List<Vector>,
+}
 
 pub fn Rig.new(chain: Chain) -> Rig {
   middles = chain.pieces.map(piece => mean(drawn(chain.grid, piece)))

@@ -1,0 +1,73 @@
+import ../rules/chain { Hinge, pinned }
+import ../rules/grid { Point }
+import ../rules/polygon { sketch }
+import ../rules/puzzles { Code }
+import ./checks { pins_hold }
+import ./springs { Springs }
+
+// Three squares in a row, hinged along the top.
+fn train() -> Board {
+  hinges = [1, 2].map(i => Hinge { first: i - 1, second: i, at: Point { x: 100 * i } })
+  squares = ["00 10 11 01", "10 20 21 11", "20 30 31 21"].map(it => sketch(it))
+  Board(pinned(:square, squares, hinges), sketch("80 90 93 83"))
+}
+
+// The squares' middles, after one is pulled by its middle.
+fn pulled(piece: Int, x: F64, y: F64, firm: [Int] = []) -> List<(Int, Int)> {
+  rig = Rig(train().chain)
+  var pose = rig.pose(train().placements)
+  Grip(pose, piece, pose[piece].middle, firm.list()).pull(rig, edit pose, Vector { x, y })
+  pose.map(stance => (rounded(stance.middle.x), rounded(stance.middle.y)))
+}
+
+test "the handle carries the whole chain" {
+  expect pulled(0, 60.0, 250.0) == [(60, 250), (160, 250), (260, 250)]
+}
+
+test "a piece swings on its pin with all that hangs from it, though the pointer strays a little" {
+  reach = each(10.0, 50.0, 90.0)
+  expect pulled(1, 100.0 + reach, -reach) == [(50, 50), (150, -50), (150, -150)]
+}
+
+test "a long pull tows the chain, unless a piece is firm" {
+  expect pulled(2, 900.0, -700.0)[0] != (50, 50)
+  expect pulled(2, 900.0, -700.0, firm: [0])[0] == (50, 50)
+  expect pulled(2, 900.0, -700.0, firm: [1]) == [(50, 50), (150, 50), (250, -50)]
+}
+
+test "a dropped chain clicks to the nearest steps and cells" {
+  board = train()
+  rig = Rig(board.chain)
+  var pose = rig.pose(board.placements)
+  swing(rig, edit pose, 2, Vector { x: 200.0 }, -1.2)
+  slide(rig, edit pose, 2, Vector { x: 130.0, y: -60.0 })
+  wanted = settle(rig, pose, 2, board)
+  expect wanted[0].shift == Point { x: 100, y: -100 } and wanted.map(it => it.turn) == [0, 0, 3]
+}
+
+test "a piece that's off the grid is drawn into its corner of the outline" {
+  classic = Code.classic.build()
+  rig = Rig(classic.chain)
+  var pose = rig.pose(classic.closing)
+  slide(rig, edit pose, 0, Vector { x: each(-50.0, 0.0, 50.0), y: each(-50.0, 0.0, 50.0) })
+  expect settle(rig, pose, 0, Board(classic.chain, classic.second.outline))[0] == classic.closing[0]
+}
+
+test "pins hold through any drag, and the drawn chain comes to rest" (pulls: [(u8, i8, i8); 6]) {
+  chain = Code.classic.build().chain
+  rig = Rig(chain)
+  var pose = rig.pose(chain.pieces.map(_ => Placement {}))
+  var springs = Springs(pose)
+  for (choice, x, y) in pulls {
+    piece = Int(choice) % 4
+
+    // A piece may be held by its very pin.
+    held = rig.shapes(pose)[piece][choice % 3]
+    Grip(pose, piece, held, []).pull(rig, edit pose, Vector { x: F64(x), y: F64(y) } * 8.0)
+    springs.chase(rig, pose, 0.05)
+    expect pins_hold(rig, pose) and pins_hold(rig, springs.pose)
+  }
+
+  springs.chase(rig, pose, 2.0)
+  expect springs.pose == pose
+}
