@@ -77,6 +77,15 @@ main { max-width: 78rem; margin: 0 auto; padding: 0 1.5rem 3rem }
 .second-figure { fill: #04151b66; stroke: var(--chalk); stroke-width: 4; stroke-linejoin: round }
 .caption { fill: var(--chalk); font: italic 30px var(--font-heading); text-anchor: middle; opacity: 0.8 }
 .mat .pieces { filter: drop-shadow(0 5px 5px #0006) }
+.mat .piece { cursor: grab; transition: fill-opacity 0.2s }
+.mat .piece:active { cursor: grabbing }
+.mat .piece:hover { fill: color-mix(in srgb, var(--paint) 88%, white) }
+.mat .piece:focus-visible { stroke: #fff; stroke-width: 7 }
+.mat .piece.adrift { fill-opacity: 0.72 }
+.trace { fill: var(--paint); fill-opacity: 0.12; stroke: var(--paint); stroke-width: 2.5; stroke-dasharray: 7 7 }
+
+.moves, .turner { display: flex; flex: none; gap: 0.4rem }
+.turner button { color: var(--paint) }
 
 .socket { cursor: pointer }
 .socket .reach { fill: transparent }

@@ -1,4 +1,5 @@
 // A puzzle in which the player pins pieces into a chain that closes into two figures.
+import widgets/tooltips
 import ./bench { Bench }
 import ./drawing { Loop }
 import ./rules/classic
@@ -17,5 +18,6 @@ view Page() {
     </header>
     <Bench/>
     <PairMenu/>
+    <tooltips.Tooltips/>
   </main>
 }

@@ -1,5 +1,5 @@
 import test_tabs { open_tab, wait }
-import ./reading { corners }
+import ./playing { corners }
 
 with test_tabs
 

@@ -1,6 +1,9 @@
 // The mat, with the puzzle's title above it and the next thing to do below.
+import icons { Icon }
+import ./advice { advice }
 import ./drawing { paint }
 import ./game
+import ./hand
 import ./mat { Mat }
 
 live pinned = game.board.chain.hinges.size
@@ -18,19 +21,33 @@ pub view Bench() {
     <Mat/>
     <footer>
       <p role="status">{advice()}</p>
+      <Moves/>
     </footer>
   </section>
 }
 
-fn advice() -> Text {
-  if game.refused is some(hinge) {
-    return "The {paint(hinge.first).name} and {paint(hinge.second).name} pieces are already joined. Click a hinge to take it out first."
-  }
+view Moves() {
+  color = paint(hand.chosen).name
 
-  target = game.puzzle.second.name
-  if @pinned < @needed {
-    return "Click a ring to pin it. Which corners will still touch in the {target}?"
-  }
+  <div class="moves">
+    <div class="turner {paint(hand.chosen).name}">
+      <IconButton
+        icon={icons.rotate_ccw}
+        label="Turn {color} left"
+        on.click={hand.turn(hand.chosen, true)}
+      />
+      <IconButton
+        icon={icons.rotate_cw}
+        label="Turn {color} right"
+        on.click={hand.turn(hand.chosen, false)}
+      />
+    </div>
+    <button disabled={game.board.is_all_home()} on.click={game.bring_home()}>
+      <Icon name={icons.pin}/>"Back to pinning"
+    </button>
+  </div>
+}
 
-  "That's one chain. Now drag its pieces, and swing them into the {target}."
+view IconButton(icon: icons.Drawing, label: Str, ...button) {
+  <button class="icon" aria-label={label} data-tip={label} ...><Icon name={icon}/></button>
 }

@@ -3,6 +3,7 @@ import ./motion/rig { Rig }
 import ./motion/scene { placed_outline, scene_bounds }
 import ./rules/board { Board }
 import ./rules/chain { Chain, Hinge }
+import ./rules/grid { Placement }
 import ./rules/puzzles { Code }
 
 const welcome = Code.fresh(3, 34)  // This is the heart and the fish.
@@ -12,6 +13,7 @@ pub var puzzle = welcome.build()
 pub var board = empty_board()
 
 pub live rig = Rig(@board.chain)
+pub live fitted = @board.fitted()
 pub live scene = scene_bounds(@puzzle, @board.outline)
 
 fn empty_board() -> Board {
@@ -37,4 +39,14 @@ pub var refused: Hinge? = none
 pub fn toggle(hinge: Hinge) {
   @refused = none
   @board.toggle(hinge) catch _ { @refused = hinge }
+}
+
+pub fn move_to(wanted: [Placement]) {
+  @refused = none
+  @board.move_to(wanted)
+}
+
+pub fn bring_home() {
+  @refused = none
+  @board.bring_home()
 }

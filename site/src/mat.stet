@@ -1,6 +1,8 @@
 // The cutting mat, with both figures and the chain on it.
+import ./camera
 import ./drawing { Hinges, paint, points_text, view_box }
 import ./game
+import ./hand
 import ./motion/vector { Bounds, drawn }
 import ./rules/grid { Grid, Point }
 import ./sockets { Sockets }
@@ -8,20 +10,58 @@ import ./sockets { Sockets }
 live grid = game.board.chain.grid
 
 pub view Mat() {
-  live pose = game.rig.pose(game.board.placements)
-
-  <svg class="mat" viewBox={view_box(game.scene)} role="group" aria-label="The mat">
+  <svg class="mat" viewBox={view_box(camera.bounds)} role="group" aria-label="The mat">
     <Ruling grid={@grid}/>
     <Outline kind="first-figure" name={game.puzzle.first.name} corners={game.puzzle.first.outline}/>
     <Outline kind="second-figure" name={game.puzzle.second.name} corners={game.board.outline}/>
+    for trace in game.board.traces {
+      <polygon
+        class="trace {paint(trace.piece).name}"
+        points={points_text(drawn(@grid, trace.corners))}
+      />
+    }
     <g class="pieces">
-      for piece, corners in game.rig.shapes(@pose) key piece {
-        <polygon class="piece {paint(piece).name}" points={points_text(corners)}/>
+      for piece, corners in game.rig.shapes(camera.pose) key piece {
+        <Piece piece={piece} points={points_text(corners)}/>
       }
     </g>
-    <Hinges rig={game.rig} pose={@pose}/>
+    <Hinges rig={game.rig} pose={camera.pose}/>
     <Sockets/>
   </svg>
+}
+
+view Piece(piece: Int, points: Str) {
+  live is_settled = game.board.is_home(piece) or game.fitted.any(mark => mark.piece == piece)
+
+  <polygon
+    class="piece {paint(piece).name}"
+    class.adrift={not @is_settled or hand.held == piece}
+    points={points}
+    role="button"
+    tabindex="0"
+    aria-label="The {paint(piece).name} piece"
+    on.focus={hand.choose(piece)}
+    on.keydown={press_key(piece, event)}
+    on.pointerdown={if event.button == 0 { hand.grab(piece, event.id, camera.point_of(event)) }}
+    on.pointermove={if hand.held == piece { hand.move(event.id, camera.point_of(event)) }}
+    on.pointerup={hand.release(event.id, event.shift)}
+    on.pointercancel={hand.cancel()}
+  />
+}
+
+fn press_key(piece: Int, event: KeyEvent) {
+  if event.ctrl or event.alt or event.meta { return }
+  match event.key {
+    "Enter" | " " => hand.turn(piece, event.shift)
+    "ArrowLeft" => hand.slide(piece, -1, 0)
+    "ArrowRight" => hand.slide(piece, 1, 0)
+    "ArrowUp" => hand.slide(piece, 0, -1)
+    "ArrowDown" => hand.slide(piece, 0, 1)
+    "Escape" => hand.cancel()
+    else => return
+  }
+
+  event.prevent_default()
 }
 
 view Ruling(grid: Grid) {

@@ -1,5 +1,5 @@
 import test_tabs { css, open_tab, role }
-import ./reading { corners }
+import ./playing { corners }
 
 with test_tabs
 

@@ -55,3 +55,13 @@ pub fn Bounds.around(points: [Vector], margin: F64 = 0.0) -> Bounds {
 
 pub fn Bounds.middle(self) -> Vector { (@low + @high) / 2.0 }
 pub fn Bounds.extent(self) -> Vector { @high - @low }
+
+pub fn Bounds.including(self, other: Bounds) -> Bounds {
+  Bounds.around([@low, @high, other.low, other.high])
+}
+
+// Goes part of the way to the goal, or all of it once that's close.
+pub fn Bounds.toward(self, goal: Bounds, part: F64) -> Bounds {
+  if (goal.low - @low).length() + (goal.high - @high).length() < 0.5 { return goal }
+  Bounds { low: @low + (goal.low - @low) * part, high: @high + (goal.high - @high) * part }
+}

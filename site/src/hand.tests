@@ -1,0 +1,88 @@
+import test_tabs { css, open_tab, role, wait }
+import ./playing { corners, drag, hold, pinned_heart }
+
+with test_tabs
+
+const blue = ".mat .piece.blue"
+const blue_at_home = [(-100, 300), (-200, 400), (-300, 300)]
+
+test "dragging a hinged piece swings it round its pin" {
+  tab = pinned_heart()
+  drag(tab, (-200.0, 340.0), (-335.0, 390.0))
+  expect corners(tab, blue) == [(-300, 500), (-400, 400), (-300, 300)]
+  expect corners(tab, ".mat .piece.yellow")[0] == (-250, 50)
+}
+
+test "the red piece carries the chain, and pinned corners stay together in every frame" {
+  set_time_limit(120s)
+  tab = pinned_heart()
+  hold(tab, -100.0, 200.0)
+  tab.point_at(css(".mat"), 410.0, 180.0)
+  for frame in 0..40 {
+    if frame == 10 { tab.pointer_up() }
+    wait(30ms)
+    yellow = corners(tab, ".mat .piece.yellow")
+    expect yellow[0] == corners(tab, ".mat .piece.red")[6] and yellow[4] == corners(tab, blue)[2]
+  }
+
+  expect corners(tab, blue) == [(400, 300), (300, 400), (200, 300)]
+}
+
+test "a loose piece can be tried in the outline, and leaves a trace there" {
+  tab = open_tab("/")
+  tab.press_in("The blue piece", "shift+enter")
+  wait(1s)
+  drag(tab, (-160.0, 350.0), (240.0, 250.0))
+  tail = [(200, 100), (300, 200), (200, 300)]
+  expect corners(tab, blue) == tail and tab.count(css(".socket")) == 4
+  expect tab.has_text(role(:status), "1 of 3 in the fish.")
+  tab.click("Back to pinning")
+  wait(1s)
+  expect corners(tab, blue) == blue_at_home and corners(tab, ".trace.blue") == tail
+  expect tab.count(css(".socket")) == 6 and tab.is_disabled("Back to pinning")
+}
+
+test "a shaky click turns a piece one step, and the button turns it back" {
+  tab = pinned_heart()
+  drag(tab, (-200.0, 340.0), (-195.0, 345.0))
+  expect corners(tab, blue) == [(-300, 500), (-400, 400), (-300, 300)]
+  tab.click("Turn blue left")
+  wait(1s)
+  expect corners(tab, blue) == blue_at_home
+}
+
+test "Escape gives up a drag" {
+  tab = pinned_heart()
+  hold(tab, -100.0, 200.0)
+  tab.point_at(css(".mat"), 400.0, 200.0)
+  tab.press("escape")
+  tab.pointer_up()
+  wait(1s)
+  expect corners(tab, blue) == blue_at_home
+}
+
+test "a second finger is ignored, and an interrupted touch puts the piece back" {
+  tab = open_tab("/")
+  tab.finger_down(css(".mat"), -200.0, 350.0)
+  tab.finger_down(css(".mat"), -100.0, 150.0, finger: 2)
+  tab.finger_move(css(".mat"), 300.0, 150.0, finger: 2)
+  tab.finger_up(finger: 2)
+  tab.finger_move(css(".mat"), 0.0, 350.0)
+  wait(1s)
+  expect corners(tab, ".mat .piece.red")[0] == (0, 100) and corners(tab, blue) != blue_at_home
+  tab.cancel_touch()
+  wait(1s)
+  expect corners(tab, blue) == blue_at_home
+}
+
+test "the view widens to show a piece that the arrow keys have moved out of it" {
+  tab = open_tab("/")
+  expect tab.attribute(css(".mat"), "viewBox") == "-490 -90 1280 580"
+  for key in ["down", "down", "down", "up", "left", "right", "right"] {
+    tab.press_in("The blue piece", key)
+  }
+
+  wait(2s)
+  expect corners(tab, blue) == [(0, 500), (-100, 600), (-200, 500)]
+  expect tab.attribute(css(".mat"), "viewBox") == "-490 -90 1280 710"
+}

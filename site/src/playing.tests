@@ -1,0 +1,37 @@
+// Steps that the page tests share, and ways to read the drawings back.
+import test_tabs { BrowserTab, css, open_tab, wait }
+import ./motion/vector { Vector, rounded }
+
+pub fn number(text: Str?) -> F64 { (text else "").to_float() else panic("that isn't a number") }
+
+pub fn exact_corners(tab: BrowserTab, selector: Str) -> List<Vector> {
+  points = tab.attribute(css(selector), "points") else panic("that isn't a polygon")
+  points.words()
+    .list()
+    .map(word => Vector { x: number(word.cut(',').0), y: number(word.cut(',').1) })
+}
+
+pub fn corners(tab: BrowserTab, selector: Str) -> List<(Int, Int)> {
+  exact_corners(tab, selector).map(corner => (rounded(corner.x), rounded(corner.y)))
+}
+
+pub fn hold(tab: BrowserTab, x: F64, y: F64) {
+  tab.point_at(css(".mat"), x, y)
+  tab.pointer_down()
+}
+
+// Drags from one point of the mat to another, and waits for the chain to come to rest.
+pub fn drag(tab: BrowserTab, from: (F64, F64), to: (F64, F64)) {
+  hold(tab, from.0, from.1)
+  tab.point_at(css(".mat"), to.0, to.1)
+  tab.pointer_up()
+  wait(1.4s)
+}
+
+// Opens the first puzzle, and pins the two hinges that make the fish.
+pub fn pinned_heart() -> BrowserTab {
+  tab = open_tab("/")
+  tab.click("Pin red and yellow at corner 1")
+  tab.click("Pin yellow and blue at corner 4")
+  tab
+}
