@@ -64,8 +64,10 @@ main { max-width: 78rem; margin: 0 auto; padding: 0 1.5rem 3rem }
 .bench h2 { margin: 0; font: 600 1.4rem var(--font-heading); color: inherit }
 .bench h2::first-letter { text-transform: uppercase }
 .bench p { margin: 0 }
+.bench button:not(.primary) { background: #ffffff17 }
+.bench button:not(.primary):enabled:hover { background: #ffffff30 }
 
-.tray { display: flex; align-items: center; gap: 0.3rem; white-space: nowrap }
+.tray { display: flex; margin-right: auto; align-items: center; gap: 0.3rem; white-space: nowrap }
 .tray span { margin-left: 0.3rem }
 .tray i { width: 0.85rem; aspect-ratio: 1; border: 1.5px solid var(--brass); border-radius: 50% }
 .tray i.pinned { background: radial-gradient(var(--brass-edge) 22%, var(--brass) 28%) }
@@ -77,14 +79,21 @@ main { max-width: 78rem; margin: 0 auto; padding: 0 1.5rem 3rem }
 .second-figure { fill: #04151b66; stroke: var(--chalk); stroke-width: 4; stroke-linejoin: round }
 .caption { fill: var(--chalk); font: italic 30px var(--font-heading); text-anchor: middle; opacity: 0.8 }
 .mat .pieces { filter: drop-shadow(0 5px 5px #0006) }
-.mat .piece { cursor: grab; transition: fill-opacity 0.2s }
-.mat .piece:active { cursor: grabbing }
-.mat .piece:hover { fill: color-mix(in srgb, var(--paint) 88%, white) }
-.mat .piece:focus-visible { stroke: #fff; stroke-width: 7 }
+.piece[role=button] { cursor: grab; transition: fill-opacity 0.2s }
+.piece[role=button]:active { cursor: grabbing }
+.piece[role=button]:hover { fill: color-mix(in srgb, var(--paint) 88%, white) }
+.piece[role=button]:focus-visible { stroke: #fff; stroke-width: 7 }
 .mat .piece.adrift { fill-opacity: 0.72 }
 .trace { fill: var(--paint); fill-opacity: 0.12; stroke: var(--paint); stroke-width: 2.5; stroke-dasharray: 7 7 }
+.hinted { fill: color-mix(in srgb, var(--paint) 35%, var(--mat)); stroke: var(--paint); stroke-width: 2.5; stroke-linejoin: round }
+.beacon { fill: none; stroke: #fff; stroke-width: 6; animation: beckon 0.7s 6 alternate }
+@keyframes beckon { to { stroke-width: 14 } }
 
-.moves, .turner { display: flex; flex: none; gap: 0.4rem }
+.finished [role=status] { font: 600 1.3rem var(--font-heading); color: var(--brass) }
+.finished .second-figure { stroke: var(--brass); animation: flash 1.4s ease-out }
+@keyframes flash { 25% { stroke-width: 34 } }
+
+.aids, .moves, .turner { display: flex; flex: none; gap: 0.4rem }
 .turner button { color: var(--paint) }
 
 .socket { cursor: pointer }

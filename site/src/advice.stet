@@ -1,14 +1,44 @@
 // The sentence under the mat, which says how things stand and what to do next.
-import ./drawing { paint }
+import ./drawing { paint, pair_name }
 import ./game
+import ./playback
+import ./rules/hints { Clue, Verdict }
 
 pub fn advice() -> Text {
-  if game.refused is some(hinge) {
-    pair = "{paint(hinge.first).name} and {paint(hinge.second).name}"
-    return "The {pair} pieces are already joined. Click a hinge to take it out first."
+  if game.ending is some(ending) { return on_ending(ending.is_revealed) }
+  match game.remark {
+    some(:refused(hinge)) =>
+      "The {pair_name(hinge)} pieces are already joined. Click a hinge to take it out first."
+    some(:hint(hint)) => on_verdict(hint.verdict) + on_clue(hint.clue)
+    none => if game.board.chain.is_whole() { on_swinging() } else { on_pinning() }
   }
+}
 
-  if game.board.chain.is_whole() { on_swinging() } else { on_pinning() }
+fn on_ending(is_revealed: Bool) -> Text {
+  feat = "{game.puzzle.first.name} swings into the {game.puzzle.second.name}."
+  if not is_revealed { return "Solved! The {feat}" }
+  if playback.is_playing {
+    "Here's one way the {feat}"
+  } else {
+    "Play the loops to see how the {feat}"
+  }
+}
+
+fn on_verdict(verdict: Verdict) -> Text {
+  match verdict {
+    :unfinished => ""
+    :can_close => "Your hinges can make the {game.puzzle.second.name}. "
+    :cannot_close => "These hinges can't make the {game.puzzle.second.name}. "
+  }
+}
+
+fn on_clue(clue: Clue) -> Text {
+  match clue {
+    :place(piece) => "The outline now shows a place for the {paint(piece).name} piece."
+    :unpin(hinge) => "Take out the marked hinge, between {pair_name(hinge)}."
+    :pin(hinge) => "Pin {pair_name(hinge)} at the marked corner."
+    :swing => "Swing each piece onto its color."
+  }
 }
 
 fn on_pinning() -> Text {

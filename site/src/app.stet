@@ -1,7 +1,9 @@
 // A puzzle in which the player pins pieces into a chain that closes into two figures.
+import icons
 import widgets/tooltips
-import ./bench { Bench }
+import ./bench { Bench, IconButton }
 import ./drawing { Loop }
+import ./playback
 import ./rules/classic
 import ./sockets { PairMenu }
 
@@ -15,6 +17,11 @@ view Page() {
         <h1>"Swing It into Shape"</h1>
         <p>"One chain, two figures. You choose the hinges."</p>
       </hgroup>
+      <IconButton
+        icon={if playback.is_playing { icons.pause } else { icons.play }}
+        label={if playback.is_playing { "Pause the loops" } else { "Play the loops" }}
+        on.click={playback.toggle()}
+      />
     </header>
     <Bench/>
     <PairMenu/>

@@ -10,18 +10,27 @@ live pinned = game.board.chain.hinges.size
 live needed = game.board.chain.pieces.size - 1
 
 pub view Bench() {
-  <section class="bench dark">
+  <section class="bench dark" class.finished={game.ending is not none}>
     <header>
       <h2>{game.puzzle.title()}</h2>
       <p class="tray">
         for i in 0..@needed { <i class.pinned={i < @pinned}></i> }
         <span>"{@pinned} of {@needed} hinges"</span>
       </p>
+      <div class="aids">
+        <button disabled={game.ending is not none} on.click={game.give_hint()}>
+          <Icon name={icons.lightbulb}/>"Hint"
+        </button>
+        <button disabled={game.ending is not none} on.click={game.show_answer()}>
+          <Icon name={icons.eye}/>"Answer"
+        </button>
+        <IconButton icon={icons.eraser} label="Start over" on.click={game.start_over()}/>
+      </div>
     </header>
     <Mat/>
     <footer>
       <p role="status">{advice()}</p>
-      <Moves/>
+      if game.ending is none { <Moves/> } else { <Afterward/> }
     </footer>
   </section>
 }
@@ -42,12 +51,24 @@ view Moves() {
         on.click={hand.turn(hand.chosen, false)}
       />
     </div>
+    <IconButton
+      icon={icons.undo_2}
+      label="Undo"
+      disabled={not game.can_take_back}
+      on.click={game.take_back()}
+    />
     <button disabled={game.board.is_all_home()} on.click={game.bring_home()}>
       <Icon name={icons.pin}/>"Back to pinning"
     </button>
   </div>
 }
 
-view IconButton(icon: icons.Drawing, label: Str, ...button) {
+view Afterward() {
+  <div class="moves">
+    <button on.click={game.start_over()}>"Try it again"</button>
+  </div>
+}
+
+pub view IconButton(icon: icons.Drawing, label: Str, ...button) {
   <button class="icon" aria-label={label} data-tip={label} ...><Icon name={icon}/></button>
 }

@@ -2,6 +2,7 @@
 import page
 import ./game
 import ./hand
+import ./motion/scene { film_across }
 import ./motion/springs { Springs }
 import ./motion/vector { Bounds, Vector }
 import ./playback
@@ -11,12 +12,22 @@ const zoom_rate = 6.0
 var springs = Springs(hand.pose)
 pub var bounds = game.scene
 
-live goal = hand.pose
+live film = game.ending.map(ending => film_across(ending.solution, game.board.outline))
+
+live goal = if @film is some(film) and game.ending is some(ending) {
+  // An answer that's revealed starts in the first figure, so that the player sees it swing.
+  head_start = if ending.is_revealed { film.one_way_seconds() } else { 0.0 }
+  film.pose_at(playback.seconds - ending.since + head_start)
+} else {
+  hand.pose
+}
 
 // The view widens to show any piece that has been left outside it. It keeps still during a drag.
-live goal_bounds = game.scene.including(
-  Bounds.around(game.rig.shapes(game.rig.pose(game.board.placements)).flatten(), margin: 20.0)
-)
+live goal_bounds = game.scene.including(@film?.bounds() else resting_bounds())
+
+fn resting_bounds() -> Bounds {
+  Bounds.around(game.rig.shapes(hand.resting_pose()).flatten(), margin: 20.0)
+}
 
 // A hinge may have gone in since the last frame, so the pose is hung again.
 pub live pose = {

@@ -3,6 +3,7 @@ import ./motion/film { Film }
 import ./motion/rig { Rig, Stance }
 import ./motion/vector { Bounds, Vector }
 import ./playback
+import ./rules/chain { Hinge }
 import ./rules/dissection { Dissection }
 
 const leaf_length = 27.0
@@ -10,6 +11,10 @@ const leaf_length = 27.0
 pub type Paint = red | yellow | blue | green | purple | white | pink
 
 pub fn paint(piece: Int) -> Paint { Paint.all[piece] }
+
+pub fn pair_name(hinge: Hinge) -> Text {
+  "{paint(hinge.first).name} and {paint(hinge.second).name}"
+}
 
 pub fn points_text(corners: [Vector]) -> Text {
   corners.map(corner => "{corner.x.to_fixed(2)},{corner.y.to_fixed(2)}").join(" ")

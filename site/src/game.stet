@@ -1,20 +1,44 @@
 // The puzzle that's being played.
+import extra/undo
 import ./motion/rig { Rig }
 import ./motion/scene { placed_outline, scene_bounds }
-import ./rules/board { Board }
+import ./playback
+import ./rules/board { Board, Mark }
 import ./rules/chain { Chain, Hinge }
+import ./rules/dissection { Dissection }
 import ./rules/grid { Placement }
+import ./rules/hints { Guide, Hint }
+import ./rules/polygon { slid }
 import ./rules/puzzles { Code }
 
 const welcome = Code.fresh(3, 34)  // This is the heart and the fish.
 
+// A solution, and the playback clock's time when it began to loop.
+pub data Ending { solution: Dissection, since: F64, is_revealed: Bool = false }
+
+// Something to tell the player, until their next move.
+pub type Remark = refused(Hinge) | hint(Hint)
+
 var is_tall = is_window_tall()
 pub var puzzle = welcome.build()
 pub var board = empty_board()
+var history = undo.History<Board>.new()
+pub var ending: Ending? = none
+var guide = Guide(@puzzle)
+pub var remark: Remark? = none
 
 pub live rig = Rig(@board.chain)
+pub live can_take_back = @ending is none and @history.can_undo()
 pub live fitted = @board.fitted()
 pub live scene = scene_bounds(@puzzle, @board.outline)
+
+// The places in the outline that hints have given away.
+pub live hinted = {
+  solution = @guide.solution
+  laid = solution.chain.laid(solution.closing)
+  shift = @board.outline[0].minus(solution.second.outline[0])
+  List.filled_by(@guide.pieces_shown, piece => Mark { piece, corners: slid(laid[piece], shift) })
+}
 
 fn empty_board() -> Board {
   Board(Chain(@puzzle.chain.grid, @puzzle.chain.pieces), placed_outline(@puzzle, @is_tall))
@@ -29,24 +53,71 @@ task follow_window {
   loop {
     await Window.wait_for(["resize"])
     @is_tall = is_window_tall()
-    @board.move_outline(placed_outline(@puzzle, @is_tall)[0].minus(@board.outline[0]))
+    place_outline()
   }
 }
 
-// Why the player's last try did nothing. Their next move clears it.
-pub var refused: Hinge? = none
+fn place_outline() {
+  @board.move_outline(placed_outline(@puzzle, @is_tall)[0].minus(@board.outline[0]))
+}
 
 pub fn toggle(hinge: Hinge) {
-  @refused = none
-  @board.toggle(hinge) catch _ { @refused = hinge }
+  var next = @board
+  next.toggle(hinge) catch _ {
+    @remark = :refused(hinge)
+    return
+  }
+
+  make_move(next)
 }
 
 pub fn move_to(wanted: [Placement]) {
-  @refused = none
-  @board.move_to(wanted)
+  var next = @board
+  next.move_to(wanted)
+  make_move(next)
 }
 
 pub fn bring_home() {
-  @refused = none
-  @board.bring_home()
+  var next = @board
+  next.bring_home()
+  make_move(next)
+}
+
+fn make_move(take next: Board) {
+  if @ending is not none { return }
+  @remark = none
+  if next != @board { @history.record(@board) }
+  @board = next
+  turns = @board.placements.map(placement => placement.turn)
+  if Dissection.of(@board.chain, @puzzle.first, @puzzle.second, turns) is some(solution) {
+    @ending = Ending { solution, since: playback.seconds }
+  }
+}
+
+pub fn take_back() {
+  @remark = none
+  if @can_take_back { @history.undo(edit @board) }
+  place_outline()
+}
+
+pub fn start_over() {
+  @board = empty_board()
+  @history.clear()
+  @guide = Guide(@puzzle)
+  @ending = none
+  @remark = none
+}
+
+pub fn give_hint() {
+  if @ending is not none { return }
+  hint = @guide.hint(@board.chain)
+  if hint.clue is :pin(_) | :unpin(_) { bring_home() }
+  @remark = :hint(hint)
+}
+
+pub fn show_answer() {
+  if @ending is not none { return }
+  _ = @guide.follow(@board.chain)
+  @board = Board(@guide.solution.chain, @board.outline)
+  @ending = Ending { solution: @guide.solution, since: playback.seconds, is_revealed: true }
 }

@@ -18,7 +18,7 @@ pub var chosen = 0
 pub live held = @drag?.grip.piece
 pub live pose = @drag?.pose else resting_pose()
 
-fn resting_pose() -> Pose { game.rig.pose(game.board.placements) }
+pub fn resting_pose() -> Pose { game.rig.pose(game.board.placements) }
 
 pub fn choose(piece: Int) { @chosen = piece }
 

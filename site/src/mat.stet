@@ -3,7 +3,8 @@ import ./camera
 import ./drawing { Hinges, paint, points_text, view_box }
 import ./game
 import ./hand
-import ./motion/vector { Bounds, drawn }
+import ./motion/vector { Bounds, Vector, drawn }
+import ./rules/board { Mark }
 import ./rules/grid { Grid, Point }
 import ./sockets { Sockets }
 
@@ -14,19 +15,22 @@ pub view Mat() {
     <Ruling grid={@grid}/>
     <Outline kind="first-figure" name={game.puzzle.first.name} corners={game.puzzle.first.outline}/>
     <Outline kind="second-figure" name={game.puzzle.second.name} corners={game.board.outline}/>
-    for trace in game.board.traces {
-      <polygon
-        class="trace {paint(trace.piece).name}"
-        points={points_text(drawn(@grid, trace.corners))}
-      />
-    }
+    <Marks kind="trace" marks={game.board.traces}/>
+    <Marks kind="hinted" marks={game.hinted}/>
     <g class="pieces">
       for piece, corners in game.rig.shapes(camera.pose) key piece {
-        <Piece piece={piece} points={points_text(corners)}/>
+        if game.ending is none {
+          <Piece piece={piece} points={points_text(corners)}/>
+        } else {
+          <polygon class="piece {paint(piece).name}" points={points_text(corners)}/>
+        }
       }
     </g>
     <Hinges rig={game.rig} pose={camera.pose}/>
-    <Sockets/>
+    if game.ending is none {
+      <Beacon/>
+      <Sockets/>
+    }
   </svg>
 }
 
@@ -88,4 +92,23 @@ view Outline(kind: Literal, name: Str, corners: [Point]) {
 
   <polygon class={kind} points={points_text(shape)}/>
   <text class="caption" x={bounds.middle().x} y={bounds.high.y + 55.0}>{name}</text>
+}
+
+view Marks(kind: Literal, marks: [Mark]) {
+  for mark in marks {
+    <polygon
+      class="{kind} {paint(mark.piece).name}"
+      points={points_text(drawn(@grid, mark.corners))}
+    />
+  }
+}
+
+// Marks the corner that a hint is about.
+view Beacon() {
+  some(:hint(hint)) = game.remark else return
+
+  if hint.clue is :pin(hinge) | :unpin(hinge) {
+    place = Vector.of(@grid, hinge.at)
+    <circle class="beacon" cx={place.x} cy={place.y} r="30"/>
+  }
 }

@@ -35,3 +35,11 @@ pub fn pinned_heart() -> BrowserTab {
   tab.click("Pin yellow and blue at corner 4")
   tab
 }
+
+// Turns the red piece into the fish's head, carries it there, and swings the other two into place.
+pub fn swing_into_fish(tab: BrowserTab) {
+  tab.click("Turn red left")
+  for _ in 0..8 { tab.press_in("The red piece", "right") }
+  tab.press("down")
+  for color in ["yellow", "yellow", "blue", "blue"] { tab.press_in("The {color} piece", "enter") }
+}

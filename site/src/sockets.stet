@@ -1,6 +1,6 @@
 // The places where corners meet, which the player presses to put hinges in and take them out.
 import widgets/menus
-import ./drawing { paint, points_text, view_box }
+import ./drawing { paint, pair_name, points_text, view_box }
 import ./game
 import ./motion/vector { Bounds, Vector, drawn }
 import ./rules/chain { Hinge }
@@ -19,7 +19,7 @@ fn press(at: Point) {
 
 fn describe(hinge: Hinge) -> Text {
   verb = if game.board.chain.hinges.has(hinge) { "Unpin" } else { "Pin" }
-  "{verb} {paint(hinge.first).name} and {paint(hinge.second).name}"
+  "{verb} {pair_name(hinge)}"
 }
 
 pub view Sockets() {

@@ -46,9 +46,11 @@ fn unwind(rig: Rig, edit pose: [Stance]) {
   for edit stance in pose { stance.angle += shortest(spin) - spin }
 }
 
+pub fn Film.one_way_seconds(self) -> F64 { rest_seconds + @swing_seconds }
+
 // The film begins by resting on the second figure, since that's where a player finishes.
 pub fn Film.pose_at(self, seconds: F64) -> Pose {
-  half = rest_seconds + @swing_seconds
+  half = @one_way_seconds()
   part = max(seconds.floor_mod(half) - rest_seconds, 0.0) / @swing_seconds
   eased = (1.0 - (part * pi).cos()) / 2.0
   @part_way(if seconds.floor_mod(2.0 * half) < half { 1.0 - eased } else { eased })

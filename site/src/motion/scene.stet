@@ -2,6 +2,7 @@
 import ../rules/dissection { Dissection }
 import ../rules/grid { Point, cell_side }
 import ../rules/polygon { Polygon, slid }
+import ./film { Film }
 import ./vector { Bounds, Vector, drawn }
 
 const gap = 190.0
@@ -19,4 +20,11 @@ pub fn placed_outline(puzzle: Dissection, is_tall: Bool) -> Polygon {
 
 pub fn scene_bounds(puzzle: Dissection, outline: [Point]) -> Bounds {
   Bounds.around(drawn(puzzle.chain.grid, puzzle.first.outline + outline), margin: margin)
+}
+
+// The solution's film, from the first figure across to the outline.
+pub fn film_across(solution: Dissection, outline: [Point]) -> Film {
+  from = Bounds.around(drawn(solution.chain.grid, solution.first.outline))
+  to = Bounds.around(drawn(solution.chain.grid, outline))
+  Film(solution, travel: to.middle() - from.middle())
 }

@@ -1,0 +1,71 @@
+import test_tabs { css, open_tab, role, wait }
+import ./playing { corners, drag, pinned_heart, swing_into_fish }
+
+with test_tabs
+
+const blue = ".mat .piece.blue"
+const blue_at_home = [(-100, 300), (-200, 400), (-300, 300)]
+const blue_in_fish = [(200, 100), (300, 200), (200, 300)]
+const solved = "Solved! The heart swings into the fish."
+
+test "swinging the chain into the outline solves the puzzle, and the solution loops" {
+  tab = pinned_heart()
+  swing_into_fish(tab)
+  expect tab.is_visible(solved) and tab.count(css(".mat [role=button]")) == 0
+  wait(1.3s)
+  expect corners(tab, blue) == blue_in_fish
+  wait(4.3s)
+  expect corners(tab, blue) == blue_at_home
+  wait(4.5s)
+  expect corners(tab, blue) == blue_in_fish
+  tab.click("Try it again")
+  wait(2s)
+  expect tab.is_visible("0 of 2 hinges") and corners(tab, blue) == blue_at_home
+}
+
+test "a chain that's closed away from the outline flies into it" {
+  tab = pinned_heart()
+  for color in ["blue", "blue", "yellow", "yellow"] { tab.press_in("The {color} piece", "enter") }
+  wait(1.4s)
+  expect tab.is_visible(solved) and corners(tab, blue) == blue_in_fish
+}
+
+test "the same turns on the wrong hinges don't solve it" {
+  tab = open_tab("/")
+  tab.click("Pin red and yellow at corner 1")
+  tab.click("Pin red and blue at corner 6")
+  swing_into_fish(tab)
+  expect tab.has_text(role(:status), "2 of 3 in the fish.")
+}
+
+test "a full outline doesn't count while a piece is loose" {
+  tab = open_tab("/")
+  tab.click("Pin red and yellow at corner 1")
+  swing_into_fish(tab)
+  for key in ["enter", "up", "right", "right", "right", "right"] { tab.press(key) }
+  expect tab.has_text(role(:status), "They all fit, but only one chain counts.")
+}
+
+test "Undo takes back turns and hinges, one at a time" {
+  tab = pinned_heart()
+  tab.click("Turn red right")
+  tab.resize(390, 800)
+  tab.click("Undo")
+  wait(2s)
+  expect corners(tab, blue) == blue_at_home and tab.is_visible("2 of 2 hinges")
+  expect corners(tab, ".second-figure")[0] == (-500, 600)
+  tab.click("Undo")
+  tab.click("Undo")
+  expect tab.is_visible("0 of 2 hinges") and tab.is_disabled("Undo")
+}
+
+test "a paused solution stays in the outline until it's played" {
+  tab = pinned_heart()
+  tab.click("Pause the loops")
+  swing_into_fish(tab)
+  wait(5.6s)
+  expect corners(tab, blue) == blue_in_fish
+  tab.click("Play the loops")
+  wait(5.6s)
+  expect corners(tab, blue) == blue_at_home
+}
