@@ -22,6 +22,7 @@ main { max-width: 78rem; margin: 0 auto; padding: 0 1.5rem 3rem }
 .masthead hgroup { flex: 1 0 14rem }
 .masthead h1 { margin: 0; font-size: 1.75rem; line-height: 1.15 }
 .masthead p { margin: 0; color: var(--muted-foreground) }
+.chooser { display: flex; align-items: center; gap: 0.6rem }
 
 /* Pieces and hinges */
 .red { --paint: #f0654a }
@@ -46,6 +47,7 @@ main { max-width: 78rem; margin: 0 auto; padding: 0 1.5rem 3rem }
   height: clamp(26rem, 100dvh - 8.5rem, 50rem);
   border-radius: 18px;
   overflow: hidden;
+  outline: none;
   background: radial-gradient(ellipse at 50% 40%, #1b4654, var(--mat) 75%);
   color: var(--chalk);
   box-shadow: 0 14px 36px -16px #0009;
@@ -67,7 +69,7 @@ main { max-width: 78rem; margin: 0 auto; padding: 0 1.5rem 3rem }
 .bench button:not(.primary) { background: #ffffff17 }
 .bench button:not(.primary):enabled:hover { background: #ffffff30 }
 
-.tray { display: flex; margin-right: auto; align-items: center; gap: 0.3rem; white-space: nowrap }
+.bench .tray { display: flex; margin-right: auto; align-items: center; gap: 0.3rem; white-space: nowrap }
 .tray span { margin-left: 0.3rem }
 .tray i { width: 0.85rem; aspect-ratio: 1; border: 1.5px solid var(--brass); border-radius: 50% }
 .tray i.pinned { background: radial-gradient(var(--brass-edge) 22%, var(--brass) 28%) }

@@ -54,7 +54,7 @@ fn on_pinning() -> Text {
 
 fn on_swinging() -> Text {
   if game.board.is_all_home() {
-    "That's one chain. Carry it to the {game.puzzle.second.name} by the big red piece, and drag the others round their pins."
+    "That's one chain. Carry it to the {game.puzzle.second.name} by the red piece, and drag the others round their pins."
   } else {
     "{progress()} Drag a piece to swing it, or click to turn it. Red moves the whole chain."
   }

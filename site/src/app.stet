@@ -1,7 +1,9 @@
 // A puzzle in which the player pins pieces into a chain that closes into two figures.
-import icons
+import icons { Icon }
+import widgets/toasts
 import widgets/tooltips
 import ./bench { Bench, IconButton }
+import ./chooser { Chooser }
 import ./drawing { Loop }
 import ./playback
 import ./rules/classic
@@ -17,6 +19,8 @@ view Page() {
         <h1>"Swing It into Shape"</h1>
         <p>"One chain, two figures. You choose the hinges."</p>
       </hgroup>
+      <Chooser/>
+      <button on.click={chooser.open_next()}><Icon name={icons.shuffle}/>"New puzzle"</button>
       <IconButton
         icon={if playback.is_playing { icons.pause } else { icons.play }}
         label={if playback.is_playing { "Pause the loops" } else { "Play the loops" }}
@@ -25,6 +29,7 @@ view Page() {
     </header>
     <Bench/>
     <PairMenu/>
+    <toasts.ToastList/>
     <tooltips.Tooltips/>
   </main>
 }

@@ -1,6 +1,7 @@
 // The mat, with the puzzle's title above it and the next thing to do below.
 import icons { Icon }
 import ./advice { advice }
+import ./chooser
 import ./drawing { paint }
 import ./game
 import ./hand
@@ -10,7 +11,7 @@ live pinned = game.board.chain.hinges.size
 live needed = game.board.chain.pieces.size - 1
 
 pub view Bench() {
-  <section class="bench dark" class.finished={game.ending is not none}>
+  <section tabindex="-1" class="bench dark" class.finished={game.ending is not none}>
     <header>
       <h2>{game.puzzle.title()}</h2>
       <p class="tray">
@@ -66,6 +67,9 @@ view Moves() {
 view Afterward() {
   <div class="moves">
     <button on.click={game.start_over()}>"Try it again"</button>
+    <button class="primary" on.click={chooser.open_next()}>
+      "Next puzzle"<Icon name={icons.arrow_right}/>
+    </button>
   </div>
 }
 

@@ -1,4 +1,5 @@
 // The puzzle that's being played.
+import router
 import extra/undo
 import ./motion/rig { Rig }
 import ./motion/scene { placed_outline, scene_bounds }
@@ -20,7 +21,8 @@ pub data Ending { solution: Dissection, since: F64, is_revealed: Bool = false }
 pub type Remark = refused(Hinge) | hint(Hint)
 
 var is_tall = is_window_tall()
-pub var puzzle = welcome.build()
+pub var code = code_in_address() else welcome
+pub var puzzle = @code.build()
 pub var board = empty_board()
 var history = undo.History<Board>.new()
 pub var ending: Ending? = none
@@ -39,6 +41,8 @@ pub live hinted = {
   shift = @board.outline[0].minus(solution.second.outline[0])
   List.filled_by(@guide.pieces_shown, piece => Mark { piece, corners: slid(laid[piece], shift) })
 }
+
+pub fn code_in_address() -> Code? { Code.parse(try router.query("puzzle")) }
 
 fn empty_board() -> Board {
   Board(Chain(@puzzle.chain.grid, @puzzle.chain.pieces), placed_outline(@puzzle, @is_tall))
@@ -98,6 +102,12 @@ pub fn take_back() {
   @remark = none
   if @can_take_back { @history.undo(edit @board) }
   place_outline()
+}
+
+pub fn open(new_code: Code, take new_puzzle: Dissection) {
+  @code = new_code
+  @puzzle = new_puzzle
+  start_over()
 }
 
 pub fn start_over() {

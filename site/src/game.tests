@@ -69,3 +69,13 @@ test "a paused solution stays in the outline until it's played" {
   wait(5.6s)
   expect corners(tab, blue) == blue_at_home
 }
+
+test "hinges that the page didn't have in mind are accepted too" {
+  tab = open_tab("/?puzzle=classic")
+  for corner in ["113-196", "339-196", "115-392"] { tab.click(css("#socket-{corner}")) }
+  for color in ["yellow", "blue", "green"] {
+    for _ in 0..2 { tab.press_in("The {color} piece", "enter") }
+  }
+
+  expect tab.is_visible("Solved! The triangle swings into the square.")
+}

@@ -13,6 +13,13 @@ live sockets = game.board.reachable_hinges()
 // Where three or more corners meet, a menu asks which two to pin.
 var asking: Point? = none
 
+// The browser's Back button can change the puzzle while the menu is open.
+task close_stale_menu {
+  restart on game.board
+
+  @asking = none
+}
+
 fn press(at: Point) {
   if @sockets.get(at) is some([only]) { game.toggle(only) } else { @asking = at }
 }

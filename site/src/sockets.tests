@@ -41,3 +41,19 @@ test "in a tall window the outline goes below, and the hinges stay" {
   expect corners(tab, ".second-figure")[0] == (-500, 600)
   expect tab.count(css(".mat .hinge")) == 1
 }
+
+test "where three corners meet, a menu asks which two to pin, and won't make a ring" {
+  tab = open_tab("/?puzzle=7-5")
+  corner = "Choose pieces to pin at corner 4"
+  for pair in ["Pin red and blue", "Pin blue and purple"] {
+    tab.click(corner)
+    tab.click(pair)
+  }
+
+  tab.click(corner)
+  expect tab.texts(role(:menuitem))
+    == ["Unpin red and blue", "Pin red and purple (already joined)", "Unpin blue and purple"]
+  expect tab.is_disabled("Pin red and purple (already joined)")
+  tab.click("Unpin red and blue")
+  expect tab.is_visible("1 of 6 hinges") and tab.count(role(:menuitem)) == 0
+}
