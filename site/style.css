@@ -107,3 +107,39 @@ main { max-width: 78rem; margin: 0 auto; padding: 0 1.5rem 3rem }
 
 .pair { width: 2.5rem; height: 2.5rem; flex: none }
 .pair .piece:not(.lit) { fill: #8884; stroke: none }
+
+/* The shelf */
+.shelf { margin-top: 1rem }
+.shelf header { display: flex; flex-wrap: wrap; align-items: baseline; gap: 0.25rem 0.75rem }
+.shelf h2 { margin: 0; font: 600 1.4rem var(--font-heading) }
+.shelf p { margin: 0 auto 0 0 }
+
+.shelf ul {
+  display: grid;
+  grid-template-columns: repeat(auto-fill, minmax(min(15rem, 45%), 1fr));
+  gap: 0.75rem;
+  margin: 0.75rem 0 0;
+  padding: 0;
+  list-style: none;
+}
+
+.shelf li { margin: 0 }
+
+.shelf li button {
+  display: grid;
+  gap: 0;
+  justify-content: stretch;
+  width: 100%;
+  height: 100%;
+  padding: 0.5rem 0.5rem 0.75rem;
+  border-radius: 14px;
+  background: var(--mat);
+  color: var(--chalk);
+  text-align: center;
+}
+
+.shelf li button:hover { background: #1b4654 }
+.shelf .loop { width: 100%; height: auto; aspect-ratio: 4 / 3 }
+.shelf strong { font: 600 1.1rem var(--font-heading) }
+.shelf strong::first-letter { text-transform: uppercase }
+.shelf small { color: inherit; opacity: 0.75 }

@@ -7,6 +7,7 @@ import ./chooser { Chooser }
 import ./drawing { Loop }
 import ./playback
 import ./rules/classic
+import ./shelf { Shelf }
 import ./sockets { PairMenu }
 
 const emblem = classic.triangle_to_square()
@@ -28,6 +29,7 @@ view Page() {
       />
     </header>
     <Bench/>
+    <Shelf/>
     <PairMenu/>
     <toasts.ToastList/>
     <tooltips.Tooltips/>

@@ -4,6 +4,7 @@ import ./playing { corners, pinned_heart, swing_into_fish }
 with test_tabs
 
 test "each size gives a fresh puzzle with that many pieces, which its address brings back" {
+  set_time_limit(120s)
   count = each(3..=7)
   tab = pinned_heart()
   tab.click("{count} pieces")

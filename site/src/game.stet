@@ -1,6 +1,7 @@
 // The puzzle that's being played.
 import router
 import extra/undo
+import ./collection
 import ./motion/rig { Rig }
 import ./motion/scene { placed_outline, scene_bounds }
 import ./playback
@@ -10,7 +11,7 @@ import ./rules/dissection { Dissection }
 import ./rules/grid { Placement }
 import ./rules/hints { Guide, Hint }
 import ./rules/polygon { slid }
-import ./rules/puzzles { Code }
+import ./rules/puzzles { Code, seed_count }
 
 const welcome = Code.fresh(3, 34)  // This is the heart and the fish.
 
@@ -21,7 +22,7 @@ pub data Ending { solution: Dissection, since: F64, is_revealed: Bool = false }
 pub type Remark = refused(Hinge) | hint(Hint)
 
 var is_tall = is_window_tall()
-pub var code = code_in_address() else welcome
+pub var code = code_in_address() else opening_code()
 pub var puzzle = @code.build()
 pub var board = empty_board()
 var history = undo.History<Board>.new()
@@ -43,6 +44,12 @@ pub live hinted = {
 }
 
 pub fn code_in_address() -> Code? { Code.parse(try router.query("puzzle")) }
+
+// Someone who comes back gets a fresh puzzle, of the size that they last solved.
+fn opening_code() -> Code {
+  (_, latest) = collection.solutions.first() else return welcome
+  :fresh(latest.chain.pieces.size, Random.below(seed_count))
+}
 
 fn empty_board() -> Board {
   Board(Chain(@puzzle.chain.grid, @puzzle.chain.pieces), placed_outline(@puzzle, @is_tall))
@@ -95,6 +102,7 @@ fn make_move(take next: Board) {
   turns = @board.placements.map(placement => placement.turn)
   if Dissection.of(@board.chain, @puzzle.first, @puzzle.second, turns) is some(solution) {
     @ending = Ending { solution, since: playback.seconds }
+    collection.keep(@code, solution)
   }
 }
 

@@ -1,9 +1,11 @@
 // Pieces and the hinges between them. A piece is known by its place in the list, and every point
 // here is where it lies in the first figure.
+import json { Json }
 import ./grid { Grid, Placement, Point }
 import ./polygon { Polygon }
 
 pub data Hinge { first: Int, second: Int, at: Point } where 0 <= first < second
+pub Hinge is Json
 
 pub type Refusal = corners_apart | already_joined
 

@@ -1,10 +1,12 @@
 // A chain that closes into two figures. A puzzle is one of these with its hinges kept secret, and
 // the player's answer is another, so both have to pass the same test.
+import json { Json }
 import ./chain { Chain }
 import ./grid { Placement }
 import ./polygon { Polygon, fills, is_covered_once, way_into }
 
 pub data Figure { name: Text, outline: Polygon }
+pub Figure is Json
 
 pub type Dissection {
   pub readonly chain: Chain,

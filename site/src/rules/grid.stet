@@ -1,10 +1,12 @@
 // Points, and the ways that a piece may be laid down. Every coordinate is a whole number, so the
 // rules never have to decide what's close enough.
+import json { Json }
 
 // The length of a cell's side. It's fine enough for cuts that don't follow the grid's lines.
 pub const cell_side = 100
 
 pub data Point { x: Int = 0, y: Int = 0 }
+pub Point is Json
 
 pub fn Point.plus(self, other: Point) -> Point { Point { x: @x + other.x, y: @y + other.y } }
 pub fn Point.minus(self, other: Point) -> Point { Point { x: @x - other.x, y: @y - other.y } }
@@ -21,6 +23,8 @@ pub table Grid | steps: Int {
   square       | 4
   triangular   | 6
 }
+
+pub Grid is Json
 
 // Turns a point clockwise about the origin.
 fn Grid.rotate(self, point: Point, turn: Int) -> Point {

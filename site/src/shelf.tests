@@ -1,0 +1,62 @@
+import json
+import test_tabs { css, open_tab, wait }
+import ./playing { corners, pinned_heart, swing_into_fish }
+import ./rules/keepsake { Keepsake }
+import ./rules/puzzles { Code }
+
+with test_tabs
+
+test "a solution stays on the shelf after a reload, and loops there" {
+  tab = pinned_heart()
+  swing_into_fish(tab)
+  tab.reload()
+  expect tab.texts(css(".shelf small")) == ["3 pieces"] and tab.is_visible("1 solution")
+
+  // The fish is centered on the heart's middle, which is (-200, 200).
+  expect corners(tab, ".shelf .blue") == [(-450, 50), (-350, 150), (-450, 250)]
+  wait(5.6s)
+  expect corners(tab, ".shelf .blue") == [(-100, 300), (-200, 400), (-300, 300)]
+}
+
+test "the same answer is kept once, though two tabs find it" {
+  (first, second) = (pinned_heart(), pinned_heart())
+  swing_into_fish(first)
+  swing_into_fish(second)
+  expect first.is_visible("1 solution") and second.is_visible("1 solution")
+}
+
+test "someone who comes back gets a fresh puzzle, and can play an old one again" {
+  swing_into_fish(pinned_heart())
+  tab = open_tab("/")
+  expect tab.address() != "/?puzzle=3-34"
+  tab.click("Play heart to fish again")
+  expect tab.address() == "/?puzzle=3-34" and tab.texts(css(".caption")) == ["heart", "fish"]
+}
+
+test "an answer that was revealed doesn't go on the shelf" {
+  tab = pinned_heart()
+  tab.click("Answer")
+  expect tab.is_visible("Each puzzle that you solve will keep swinging here.")
+}
+
+fn saved_classics(count: Int) -> Text {
+  json.encode(List.filled(count, Keepsake(:classic, Code.classic.build())))
+}
+
+test "a long shelf has pages" {
+  tab = open_tab("/")
+  tab.store(:local, "solutions", saved_classics(14))
+  expect tab.count(css(".shelf li")) == 12 and tab.is_disabled("Newer")
+  tab.click("Older")
+  expect tab.count(css(".shelf li")) == 2 and tab.is_disabled("Older")
+  tab.store(:local, "solutions", saved_classics(1))
+  expect tab.count(css(".shelf li")) == 1
+}
+
+test "a damaged solution is left off the shelf" {
+  tab = open_tab("/")
+  good = json.encode(Keepsake(:classic, Code.classic.build()))
+  damaged = good.replace("420", each("421", "9000000000000000"))
+  tab.store(:local, "solutions", "[{damaged},{good}]")
+  expect tab.is_visible("1 solution")
+}
