@@ -143,3 +143,31 @@ main { max-width: 78rem; margin: 0 auto; padding: 0 1.5rem 3rem }
 .shelf strong { font: 600 1.1rem var(--font-heading) }
 .shelf strong::first-letter { text-transform: uppercase }
 .shelf small { color: inherit; opacity: 0.75 }
+
+/* The instructions */
+.help h2 { font: 600 1.4rem var(--font-heading); outline: none }
+.help figure { margin-inline: 0; padding: 0.5rem; border-radius: 14px; background: var(--mat) }
+.help figcaption { color: var(--chalk); font-size: 0.85rem; text-align: center }
+.help li + li { margin-top: 0.4rem }
+.help .loop { width: 100%; height: 12rem }
+
+@media (max-width: 44rem) {
+  main { padding: 0 0.5rem 2rem }
+  .masthead { column-gap: 0.35rem }
+  .masthead .loop { width: 3rem; height: 2.75rem }
+  .masthead hgroup { flex-basis: 0 }
+  .masthead h1 { font-size: 1.3rem }
+  .chooser { order: 1; width: 100%; justify-content: space-between; gap: 0.25rem; font-size: 0.85rem }
+  .chooser .segmented { display: flex; flex: 1 }
+  .chooser .segmented button { flex: 1 1 auto; min-width: 0; padding-inline: 0.5rem; font-size: inherit }
+
+  .bench { height: clamp(30rem, 100dvh - 7.5rem, 50rem); font-size: 0.9rem }
+  .bench > header { display: grid; grid-template-columns: 1fr auto; gap: 0; padding: 0.4rem 0.75rem }
+  .bench > footer { flex-direction: column; padding: 0.5rem 0.75rem; text-align: center }
+  .bench h2, .finished [role=status] { font-size: 1.1rem }
+  .bench [role=status] { align-content: center; min-height: 3.6rem; line-height: 1.2rem }
+  .aids { grid-area: 1 / 2 / 3 }
+  .aids .word { position: absolute; clip-path: inset(50%); width: 1px; overflow: hidden }
+  .socket .reach { r: 35px }
+  .caption { font-size: 38px }
+}

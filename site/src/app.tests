@@ -1,4 +1,4 @@
-import test_tabs { open_tab, wait }
+import test_tabs { css, open_tab, wait }
 import ./playing { corners }
 
 with test_tabs
@@ -13,4 +13,15 @@ test "the emblem swings from Dudeney's square to his triangle, and back" {
   expect corners(tab, ".masthead .green") == [(115, 392), (243, 280), (341, 392)]
   wait(4.5s)
   expect corners(tab, ".masthead .green") == in_square
+}
+
+test "the whole bench fits on a phone, and the mat keeps its size as the advice changes" {
+  tab = open_tab("/?puzzle=7-5")
+  tab.resize(360, 740)
+  expect not tab.overflows_horizontally(css("html, .bench, .chooser"))
+  bench = tab.bounding_box(css(".bench"))
+  expect bench.y + bench.height <= 740.0
+  mat = tab.bounding_box(css(".mat"))
+  tab.click("Hint")
+  expect tab.bounding_box(css(".mat")) == mat
 }

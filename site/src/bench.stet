@@ -20,10 +20,10 @@ pub view Bench() {
       </p>
       <div class="aids">
         <button disabled={game.ending is not none} on.click={game.give_hint()}>
-          <Icon name={icons.lightbulb}/>"Hint"
+          <Icon name={icons.lightbulb}/><span class="word">"Hint"</span>
         </button>
         <button disabled={game.ending is not none} on.click={game.show_answer()}>
-          <Icon name={icons.eye}/>"Answer"
+          <Icon name={icons.eye}/><span class="word">"Answer"</span>
         </button>
         <IconButton icon={icons.eraser} label="Start over" on.click={game.start_over()}/>
       </div>

@@ -1,4 +1,5 @@
 // Choosing a puzzle. The address names the one that's open, so it can be shared and gone back to.
+import icons { Icon }
 import router
 import widgets/toasts
 import ./camera
@@ -72,5 +73,8 @@ pub view Chooser() {
         "Classic"
       </button>
     </div>
+    <button aria-label="New puzzle" on.click={open_next()}>
+      <Icon name={icons.shuffle}/><span class="wide-only">"New puzzle"</span>
+    </button>
   </div>
 }

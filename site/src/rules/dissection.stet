@@ -22,7 +22,12 @@ pub type Dissection {
 
 // The chain has to make the second figure when each piece is given its turn, though it may make it
 // anywhere and any way up.
-pub fn Dissection.of(chain: Chain, first: Figure, second: Figure, turns: [Int]) -> Dissection? {
+pub fn Dissection.of(
+  chain: Chain,
+  take first: Figure,
+  take second: Figure,
+  turns: [Int],
+) -> Dissection? {
   if turns.size != chain.pieces.size or not chain.is_whole() { return none }
   folded = chain.laid(chain.hang(turns.map(turn => Placement { turn })))
   way = try way_into(chain.grid, folded, second.outline)

@@ -1,0 +1,33 @@
+import test_tabs { css, open_tab, role, wait }
+import ./playing { corners, pinned_heart, swing_into_fish }
+
+with test_tabs
+
+test "the instructions open and close" {
+  tab = open_tab("/")
+  tab.press("?")
+  expect tab.has_text(role(:dialog), "one hinge fewer")
+  tab.click("Got it")
+  expect tab.count(role(:dialog)) == 0
+}
+
+test "the shortcuts do what the instructions say" {
+  tab = pinned_heart()
+  tab.focus("The blue piece")
+  for key in ["r", "r", "l", "b"] { tab.press(key) }
+  expect tab.is_disabled("Back to pinning")
+  tab.press("ctrl+z")
+  tab.press("h")
+  wait(1s)
+  expect corners(tab, ".mat .piece.blue") == [(-300, 500), (-400, 400), (-300, 300)]
+  expect tab.count(css(".hinted")) == 1
+}
+
+test "no shortcut disturbs a solved puzzle" {
+  tab = pinned_heart()
+  swing_into_fish(tab)
+  for key in ["r", "b", "h"] { tab.press(key) }
+  for _ in 0..20 { tab.press("ctrl+z") }
+  expect tab.has_text(role(:status), "Solved!") and tab.is_visible("2 of 2 hinges")
+  expect tab.count(css(".hinted, .trace")) == 0
+}
