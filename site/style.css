@@ -18,7 +18,7 @@ body { background: var(--paper) }
 main { max-width: 78rem; margin: 0 auto; padding: 0 1.5rem 3rem }
 
 .masthead { display: flex; flex-wrap: wrap; align-items: center; gap: 0.25rem 0.75rem; padding: 0.5rem 0 }
-.masthead .loop { width: 5.5rem; height: 4.75rem; overflow: visible }
+.masthead .loop { width: 5rem; height: 4.5rem; overflow: visible }
 .masthead hgroup { flex: 1 0 14rem }
 .masthead h1 { margin: 0; font-size: 1.75rem; line-height: 1.15 }
 .masthead p { margin: 0; color: var(--muted-foreground) }

@@ -43,8 +43,8 @@ pub view Hinges(rig: Rig, pose: [Stance]) {
 
 pub view Loop(solution: Dissection) {
   live film = Film(solution)
-  live frame = view_box(@film.bounds())
   live pose = @film.pose_at(playback.seconds)
+  live frame = view_box(@film.close_up(@pose))
 
   <svg
     class="loop"

@@ -79,3 +79,17 @@ test "hinges that the page didn't have in mind are accepted too" {
 
   expect tab.is_visible("Solved! The triangle swings into the square.")
 }
+
+test "a puzzle can be solved with the mouse alone" {
+  set_time_limit(120s)
+  tab = pinned_heart()
+  tab.click("Turn red left")
+  wait(1.4s)
+  drag(tab, (-250.0, 150.0), (560.0, 240.0))
+  expect tab.has_text(role(:status), "1 of 3 in the fish.")
+  drag(tab, (550.0, 450.0), (340.0, 260.0))
+  expect tab.has_text(role(:status), "2 of 3 in the fish.")
+  expect tab.count(css(".adrift")) == 1 and tab.count(css(".adrift.blue")) == 1
+  drag(tab, (160.0, 400.0), (250.0, 190.0))
+  expect tab.is_visible(solved) and corners(tab, blue) == blue_in_fish
+}

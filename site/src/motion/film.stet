@@ -89,3 +89,10 @@ fn Film.longest_stride(self) -> F64 {
 
 // The space that the whole swing needs.
 pub fn Film.bounds(self) -> Bounds { Bounds.around(@samples().flatten(), margin: 20.0) }
+
+// Just the space for both figures and this pose, so that a small picture zooms out as the chain
+// opens.
+pub fn Film.close_up(self, pose: [Stance]) -> Bounds {
+  shapes = @rig.shapes(@start) + @rig.shapes(@end) + @rig.shapes(pose)
+  Bounds.around(shapes.flatten(), margin: 40.0)
+}
