@@ -25,3 +25,8 @@ test "the whole bench fits on a phone, and the mat keeps its size as the advice 
   tab.click("Hint")
   expect tab.bounding_box(css(".mat")) == mat
 }
+
+test "random use breaks nothing" {
+  set_time_limit(240s)
+  open_tab("/?puzzle=6-8").run_random_steps(120)
+}

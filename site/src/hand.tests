@@ -1,4 +1,4 @@
-import test_tabs { css, open_tab, role, wait }
+import test_tabs { css, open_blank_tab, open_tab, role, wait }
 import ./playing { corners, drag, hold, pinned_heart }
 
 with test_tabs
@@ -85,4 +85,24 @@ test "the view widens to show a piece that the arrow keys have moved out of it" 
   wait(2s)
   expect corners(tab, blue) == [(0, 500), (-100, 600), (-200, 500)]
   expect tab.attribute(css(".mat"), "viewBox") == "-490 -90 1280 710"
+}
+
+test "on the triangular grid, a step is a sixth of a turn" {
+  tab = open_tab("/?puzzle=7-5")
+  pink = ".mat .piece.pink"
+  tab.click("Pin white and pink at corner 5")
+  expect corners(tab, pink).sorted() != corners(tab, ".mat .piece.white").sorted()
+  tab.press_in("The pink piece", "enter")
+  wait(1s)
+  expect corners(tab, pink).sorted() == corners(tab, ".mat .piece.white").sorted()
+}
+
+test "with reduced motion, nothing loops and a move shows at once" {
+  tab = open_blank_tab()
+  tab.set_reduced_motion(true)
+  tab.visit("/")
+  expect tab.is_visible("Play the loops")
+  tab.press_in("The blue piece", "right")
+  wait(50ms)
+  expect corners(tab, blue) == [(0, 300), (-100, 400), (-200, 300)]
 }

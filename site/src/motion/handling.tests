@@ -71,3 +71,36 @@ test "pins hold through any drag, and the drawn chain comes to rest" (pulls: [(u
   springs.chase(rig, pose, 2.0)
   expect springs.pose == pose
 }
+
+test "every kind of puzzle can be turned and carried into its outline" {
+  set_time_limit(120s)
+  puzzle = Code.fresh(each(3..=7), each(0..4)).build()
+  rig = Rig(puzzle.chain)
+  var board = Board(puzzle.chain, puzzle.second.outline)
+  for piece in [0] + rig.links.map(link => link.child) {
+    var pose = rig.pose(board.placements)
+    turn(rig, edit pose, piece, puzzle.closing[piece].turn - board.placements[piece].turn)
+    near_miss = rig.pose(puzzle.closing)[0].middle + Vector { x: 25.0, y: -25.0 }
+    slide(rig, edit pose, piece, near_miss - pose[0].middle)
+    board.move_to(settle(rig, pose, piece, board))
+  }
+
+  expect board.placements == puzzle.closing and board.fitted().size == puzzle.closing.size
+}
+
+// It's negative for a mirror image.
+fn signed_area(corners: [Vector]) -> F64 {
+  var area = 0.0
+  for i, corner in corners {
+    next = corners[(i + 1) % corners.size]
+    area += (corner.x * next.y - corner.y * next.x) / 2.0
+  }
+
+  area
+}
+
+test "a piece isn't mirrored or resized at any angle" (degrees: i16) {
+  rig = Rig(train().chain)
+  pose = List.filled(3, Stance { middle: Vector {}, angle: F64(degrees).to_radians() })
+  expect rig.shapes(pose).all(shape => signed_area(shape).is_near(10_000.0, 0.001))
+}
