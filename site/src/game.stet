@@ -100,7 +100,7 @@ fn make_move(take next: Board) {
   if next != @board { @history.record(@board) }
   @board = next
   turns = @board.placements.map(placement => placement.turn)
-  if Dissection.of(@board.chain, @puzzle.first, @puzzle.second, turns) is some(solution) {
+  if @puzzle.rehinged(@board.chain, turns) is some(solution) {
     @ending = Ending { solution, since: playback.seconds }
     collection.keep(@code, solution)
   }

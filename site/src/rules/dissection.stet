@@ -39,6 +39,11 @@ pub fn Dissection.of(
   Dissection { chain, first, second, closing }
 }
 
+// The same two figures, made by another chain.
+pub fn Dissection.rehinged(self, chain: Chain, turns: [Int]) -> Dissection? {
+  Dissection.of(chain, copy @first, copy @second, turns)
+}
+
 pub fn Dissection.turns(self) -> List<Int> { @closing.map(placement => placement.turn) }
 
 pub fn Dissection.title(self) -> Text { "{@first.name} to {@second.name}" }

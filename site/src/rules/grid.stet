@@ -77,27 +77,48 @@ pub fn Placement.slid(self, by: Point) -> Placement {
   Placement { turn: @turn, shift: @shift.plus(by) }
 }
 
+// It's positive if (u, v) is clockwise from (x, y), and a mirror would negate it.
+spec fn cross(x: Int, y: Int, u: Int, v: Int) -> Int { x * v - y * u }
+
+spec fn Grid.turned_twist(self, a: Point, b: Point, c: Point, steps: Int) -> Int {
+  (p, q, r) = (@turned(a, steps), @turned(b, steps), @turned(c, steps))
+  cross(q.0 - p.0, q.1 - p.1, r.0 - p.0, r.1 - p.1)
+}
+
+proof fn turning_keeps_twist(grid: Grid, a: Point, b: Point, c: Point, steps: Int) {
+  claim grid.turned_twist(a, b, c, steps) == grid.turned_twist(a, b, c, 0)
+
+  if steps > 0 { turning_keeps_twist(grid, a, b, c, steps - 1) }
+}
+
 pub proof fn never_mirrors(grid: Grid, placement: Placement, a: Point, b: Point, c: Point) {
-  claim twist(grid.place(a, placement), grid.place(b, placement), grid.place(c, placement))
-    == twist(a, b, c)
+  spec (p, q, r) =
+    (grid.landing(a, placement), grid.landing(b, placement), grid.landing(c, placement))
+  claim cross(q.0 - p.0, q.1 - p.1, r.0 - p.0, r.1 - p.1)
+    == cross(b.x - a.x, b.y - a.y, c.x - a.x, c.y - a.y)
+
+  turning_keeps_twist(grid, a, b, c, placement.turn.floor_mod(grid.steps))
 }
 
 spec fn squared_length(grid: Grid, x: Int, y: Int) -> Int {
   if grid == :square { x * x + y * y } else { x * x + x * y + y * y }
 }
 
-proof fn turning_keeps_length(x: Int, y: Int) {
-  claim squared_length(:triangular, -y, x + y) == squared_length(:triangular, x, y)
-  claim squared_length(:triangular, -x - y, x) == squared_length(:triangular, x, y)
-  claim squared_length(:triangular, -x, -y) == squared_length(:triangular, x, y)
-  claim squared_length(:triangular, y, -x - y) == squared_length(:triangular, x, y)
-  claim squared_length(:triangular, x + y, -x) == squared_length(:triangular, x, y)
+spec fn Grid.turned_length(self, a: Point, b: Point, steps: Int) -> Int {
+  (from, to) = (@turned(a, steps), @turned(b, steps))
+  squared_length(self, to.0 - from.0, to.1 - from.1)
+}
+
+proof fn turning_keeps_length(grid: Grid, a: Point, b: Point, steps: Int) {
+  claim grid.turned_length(a, b, steps) == grid.turned_length(a, b, 0)
+
+  if steps > 0 { turning_keeps_length(grid, a, b, steps - 1) }
 }
 
 pub proof fn never_stretches(grid: Grid, placement: Placement, a: Point, b: Point) {
-  spec (from, to) = (grid.place(a, placement), grid.place(b, placement))
-  claim squared_length(grid, to.x - from.x, to.y - from.y)
+  spec (from, to) = (grid.landing(a, placement), grid.landing(b, placement))
+  claim squared_length(grid, to.0 - from.0, to.1 - from.1)
     == squared_length(grid, b.x - a.x, b.y - a.y)
 
-  turning_keeps_length(b.x - a.x, b.y - a.y)
+  turning_keeps_length(grid, a, b, placement.turn.floor_mod(grid.steps))
 }

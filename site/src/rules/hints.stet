@@ -19,9 +19,8 @@ pub fn Guide.follow(edit self, chain: Chain) -> Verdict {
   if not chain.is_whole() { return :unfinished }
 
   // The same places are tried first, so that earlier hints stay true if they can.
-  @solution = Dissection.of(chain, @solution.first, @solution.second, @solution.turns())
-    else solver.close(chain, @solution)
-    else return :cannot_close
+  own = @solution.rehinged(chain, @solution.turns()) else solver.close(chain, @solution)
+  @solution = own else return :cannot_close
   :can_close
 }
 

@@ -32,12 +32,7 @@ pub fn close(chain: Chain, puzzle: Dissection) -> Dissection? {
 }
 
 fn finish(trial: Trial, links: [Link], chain: Chain, puzzle: Dissection) -> Dissection? {
-  link = links.first() else return Dissection.of(
-    chain,
-    puzzle.first,
-    puzzle.second,
-    trial.placements.map(it => it.turn),
-  )
+  link = links.first() else return puzzle.rehinged(chain, trial.placements.map(it => it.turn))
 
   pin = chain.grid.place(link.at, trial.placements[link.parent])
   for turn in 0..chain.grid.steps {
