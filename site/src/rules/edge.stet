@@ -59,8 +59,6 @@ spec fn side(from: Point, to: Point, point: Point) -> Int {
 
 pub proof fn reversing_negates(edge: Edge, point: Point) {
   claim winding([edge.reversed()], point) == -winding([edge], point)
-
-  prove side(edge.to, edge.from, point) == -side(edge.from, edge.to, point)
 }
 
 proof fn joining_adds(a: Point, b: Point, c: Point, point: Point) {
@@ -71,17 +69,4 @@ proof fn joining_adds(a: Point, b: Point, c: Point, point: Point) {
   prove side(a, b, point) + side(b, c, point) == side(a, c, point) + side(a, b, c)
   prove side(a, b, point) * (c.y - b.y) - side(b, c, point) * (b.y - a.y)
     == side(a, b, c) * (point.y - b.y)
-
-  signs_agree(side(a, b, point), b.y - a.y, side(b, c, point), c.y - b.y)
-  signs_agree(side(a, b, point), b.y - a.y, side(a, c, point), c.y - a.y)
-  signs_agree(side(b, c, point), c.y - b.y, side(a, c, point), c.y - a.y)
-}
-
-// Equal fractions have the same sign.
-proof fn signs_agree(top: Int, bottom: Int, other_top: Int, other_bottom: Int) {
-  require top * other_bottom == other_top * bottom
-  claim if bottom != 0 and other_bottom != 0 {
-    (top == 0) == (other_top == 0)
-      and (top == 0 or ((top > 0) == (bottom > 0)) == ((other_top > 0) == (other_bottom > 0)))
-  }
 }
