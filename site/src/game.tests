@@ -1,5 +1,5 @@
 import test_tabs { css, open_tab, role, wait }
-import ./playing { corners, drag, pinned_heart, swing_into_fish }
+import ./playing { corners, drag, pinned_heart, pinned_triangle, swing_into_fish }
 
 with test_tabs
 
@@ -70,14 +70,22 @@ test "a paused solution stays in the outline until it's played" {
   expect corners(tab, blue) == blue_at_home
 }
 
-test "hinges that the page didn't have in mind are accepted too" {
-  tab = open_tab("/?puzzle=classic")
-  for corner in ["113-196", "339-196", "115-392"] { tab.click(css("#socket-{corner}")) }
-  for color in ["yellow", "blue", "green"] {
-    for _ in 0..2 { tab.press_in("The {color} piece", "enter") }
-  }
+test "different hinges that work are both accepted, and both kept" {
+  for i, base_x in [115, 341] {
+    tab = pinned_triangle(base_x)
+    for color in ["yellow", "blue", "green"] {
+      for _ in 0..2 { tab.press_in("The {color} piece", "enter") }
+    }
 
-  expect tab.is_visible("Solved! The triangle swings into the square.")
+    expect tab.is_visible("Solved! The triangle swings into the square.")
+    expect tab.count(css(".shelf li")) == i + 1
+  }
+}
+
+test "the answer uses the player's own hinges if they work" {
+  tab = pinned_triangle(115)
+  tab.click("Answer")
+  expect corners(tab, ".mat .hinge:last-of-type .leaf")[1] == (115, 392)
 }
 
 test "a puzzle can be solved with the mouse alone" {

@@ -106,3 +106,12 @@ test "with reduced motion, nothing loops and a move shows at once" {
   wait(50ms)
   expect corners(tab, blue) == [(0, 300), (-100, 400), (-200, 300)]
 }
+
+test "a piece that fits stays put, however far its neighbor is pulled" {
+  tab = pinned_heart()
+  tab.click("Turn red left")
+  wait(1.4s)
+  drag(tab, (-250.0, 150.0), (550.0, 250.0))
+  drag(tab, (550.0, 450.0), (-400.0, 0.0))
+  expect corners(tab, ".mat .piece.red")[..2] == [(500, 100), (600, 100)]
+}

@@ -43,3 +43,11 @@ pub fn swing_into_fish(tab: BrowserTab) {
   tab.press("down")
   for color in ["yellow", "yellow", "blue", "blue"] { tab.press_in("The {color} piece", "enter") }
 }
+
+// Dudeney's triangle closes with its third hinge at either of two points on its base, whose x are
+// 115 and 341. The page's own answer uses the second.
+pub fn pinned_triangle(base_x: Int) -> BrowserTab {
+  tab = open_tab("/?puzzle=classic")
+  for corner in ["113-196", "339-196", "{base_x}-392"] { tab.click(css("#socket-{corner}")) }
+  tab
+}

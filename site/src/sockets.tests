@@ -8,6 +8,7 @@ test "the page opens with a heart in pieces and the outline of a fish" {
   expect tab.texts(css(".caption")) == ["heart", "fish"]
   expect tab.count(css(".mat .piece")) == 3 and tab.count(css(".socket")) == 6
   expect corners(tab, ".mat .blue") == [(-100, 300), (-200, 400), (-300, 300)]
+  expect corners(tab, ".first-figure")[..3] == [(0, 100), (0, 200), (-200, 400)]
   expect corners(tab, ".second-figure")[..4] == [(200, 100), (300, 200), (400, 200), (500, 100)]
 }
 
@@ -54,6 +55,7 @@ test "where three corners meet, a menu asks which two to pin, and won't make a r
   expect tab.texts(role(:menuitem))
     == ["Unpin red and blue", "Pin red and purple (already joined)", "Unpin blue and purple"]
   expect tab.is_disabled("Pin red and purple (already joined)")
+  expect ["", ".red", ".blue", ".purple"].map(it => tab.count(css(".lit{it}"))) == [6, 2, 2, 2]
   tab.click("Unpin red and blue")
   expect tab.is_visible("1 of 6 hinges") and tab.count(role(:menuitem)) == 0
 }
