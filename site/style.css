@@ -14,7 +14,7 @@
   --brass-edge: #46300c;
 }
 
-body { background: var(--paper) }
+html, body { background: var(--paper) }
 main { max-width: 78rem; margin: 0 auto; padding: 0 1.5rem 3rem }
 
 .masthead { display: flex; flex-wrap: wrap; align-items: center; gap: 0.25rem 0.75rem; padding: 0.5rem 0 }
@@ -44,7 +44,7 @@ main { max-width: 78rem; margin: 0 auto; padding: 0 1.5rem 3rem }
 .bench {
   display: grid;
   grid-template: auto minmax(0, 1fr) auto / minmax(0, 1fr);
-  height: clamp(26rem, 100dvh - 8.5rem, 50rem);
+  height: clamp(26rem, 100dvh - 8.5rem, 56rem);
   border-radius: 18px;
   overflow: hidden;
   outline: none;
@@ -92,7 +92,7 @@ main { max-width: 78rem; margin: 0 auto; padding: 0 1.5rem 3rem }
 @keyframes beckon { to { stroke-width: 14 } }
 
 .finished [role=status] { font: 600 1.3rem var(--font-heading); color: var(--brass) }
-.finished .second-figure { stroke: var(--brass); animation: flash 1.4s ease-out }
+.finished .second-figure { stroke: var(--brass); stroke-width: 9; animation: flash 1.4s ease-out }
 @keyframes flash { 25% { stroke-width: 34 } }
 
 .aids, .moves, .turner { display: flex; flex: none; gap: 0.4rem }
@@ -166,6 +166,8 @@ main { max-width: 78rem; margin: 0 auto; padding: 0 1.5rem 3rem }
   .bench > footer { flex-direction: column; padding: 0.5rem 0.75rem; text-align: center }
   .bench h2, .finished [role=status] { font-size: 1.1rem }
   .bench [role=status] { align-content: center; min-height: 3.6rem; line-height: 1.2rem }
+  .bench .tray { gap: 0.15rem; font-size: 0.8rem }
+  .tray i { width: 0.65rem }
   .aids { grid-area: 1 / 2 / 3 }
   .aids .word { position: absolute; clip-path: inset(50%); width: 1px; overflow: hidden }
   .socket .reach { r: 35px }
