@@ -29,7 +29,7 @@ proofs are about those positions, and about calls that don't overflow.
 | A chain has one hinge fewer than it has pieces | A chain counts as whole exactly when that's so, and then it's connected. A hinge goes in exactly when it joins corners of two pieces that aren't yet joined | Taking one hinge out leaves the others |
 | Pinned corners never separate | They're at the same point on every board and in every solution | They stay together in what's drawn during a drag or a loop, which uses floats |
 | Pieces are never mirrored | No way of laying a piece mirrors or stretches it | Nor does drawing it at any angle |
-| An answer fills both outlines without overlap | In every puzzle and accepted answer, as many pieces wind round each whole-number point as the outline does. There are 100 such points along a cell's side | The pieces and figures are simple clockwise polygons, so that this means one piece inside and none outside |
+| An answer fills both outlines without overlap | Every puzzle and answer has to pass a check. If it does, as many pieces wind round each whole-number point as the outline does. There are 100 such points along a cell's side | The pieces and figures are simple clockwise polygons, so that this means one piece inside and none outside. Listing a laid piece's corners and sides, which the check and its claim share |
 | Any hinges that do so are accepted | | The check never looks at the puzzle's own hinges. All four ways to hinge Dudeney's pieces pass it, and its test of filling agrees with counting cells |
 | The two figures differ | | No two that can be paired are alike, even turned or in a mirror |
 
