@@ -1,5 +1,6 @@
 import test_tabs { css, open_tab, role, wait }
-import ./playing { corners, drag, pinned_heart, pinned_triangle, swing_into_fish }
+import ./playing { corners, drag, pinned_heart, pinned_triangle, solve, swing_into_fish }
+import ./rules/samples { every_kind }
 
 with test_tabs
 
@@ -100,4 +101,18 @@ test "a puzzle can be solved with the mouse alone" {
   expect tab.count(css(".adrift")) == 1 and tab.count(css(".adrift.blue")) == 1
   drag(tab, (160.0, 400.0), (250.0, 190.0))
   expect tab.is_visible(solved) and corners(tab, blue) == blue_in_fish
+}
+
+test "every kind of puzzle can be solved, and is still on the shelf after a reload" {
+  set_time_limit(240s)
+  sample = every_kind[each(0..every_kind.size)]
+  answer = sample.build()
+  tab = open_tab("/?puzzle={sample.text()}")
+  solve(tab, answer)
+  expect tab.is_visible("Solved! The {answer.first.name} swings into the {answer.second.name}.")
+  tab.reload()
+  expect tab.is_visible("Play {answer.title()} again")
+  expect tab.texts(css(".shelf small")) == ["{answer.chain.pieces.size} pieces"]
+  expect tab.count(css(".shelf .piece")) == answer.chain.pieces.size
+  expect tab.count(css(".shelf .hinge")) == answer.chain.pieces.size - 1
 }

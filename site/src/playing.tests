@@ -1,6 +1,9 @@
 // Steps that the page tests share, and ways to read the drawings back.
-import test_tabs { BrowserTab, css, open_tab, wait }
+import test_tabs { BrowserTab, css, open_tab, role, wait }
+import ./drawing { paint, pair_name }
 import ./motion/vector { Vector, rounded }
+import ./rules/dissection { Dissection }
+import ./rules/links { links_from }
 
 pub fn number(text: Str?) -> F64 { (text else "").to_float() else panic("that isn't a number") }
 
@@ -50,4 +53,19 @@ pub fn pinned_triangle(base_x: Int) -> BrowserTab {
   tab = open_tab("/?puzzle=classic")
   for corner in ["113-196", "339-196", "{base_x}-392"] { tab.click(css("#socket-{corner}")) }
   tab
+}
+
+// Pins a solution's hinges, and turns each piece on its pin until the chain is closed.
+pub fn solve(tab: BrowserTab, solution: Dissection) {
+  (chain, turns) = (solution.chain, solution.turns())
+  for hinge in chain.hinges {
+    tab.click(css("#socket-{hinge.at.x}-{hinge.at.y}"))
+    if tab.count(role(:menuitem)) > 0 { tab.click("Pin {pair_name(hinge)}") }
+  }
+
+  for link in links_from(chain, [0]) {
+    for _ in 0..(turns[link.child] - turns[link.parent]).floor_mod(chain.grid.steps) {
+      tab.press_in("The {paint(link.child).name} piece", "enter")
+    }
+  }
 }

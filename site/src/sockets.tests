@@ -1,5 +1,7 @@
 import test_tabs { css, open_tab, role }
+import ./drawing { paint }
 import ./playing { corners }
+import ./rules/puzzles { Code }
 
 with test_tabs
 
@@ -58,4 +60,32 @@ test "where three corners meet, a menu asks which two to pin, and won't make a r
   expect ["", ".red", ".blue", ".purple"].map(it => tab.count(css(".lit{it}"))) == [6, 2, 2, 2]
   tab.click("Unpin red and blue")
   expect tab.is_visible("1 of 6 hinges") and tab.count(role(:menuitem)) == 0
+}
+
+test "where four corners meet, the menu has all six pairs" {
+  tab = open_tab("/?puzzle=7-123")
+  tab.click("Choose pieces to pin at corner 2")
+  expect tab.count(role(:menuitem)) == 6
+}
+
+test "any two pieces can be pinned and unpinned at any corner that they share" {
+  set_time_limit(240s)
+  code = each(Code.classic, Code.fresh(7, 5), Code.fresh(7, 123))
+  pieces = code.build().chain.pieces
+  tab = open_tab("/?puzzle={code.text()}")
+  for second, piece in pieces {
+    for first in 0..second {
+      for at in piece.filter(corner => pieces[first].has(corner)) {
+        has_menu = pieces.count(other => other.has(at)) > 2
+        for (verb, hinge_count) in [("Pin", 1), ("Unpin", 0)] {
+          tab.click(css("#socket-{at.x}-{at.y}"))
+          if has_menu {
+            tab.click("{verb} {paint(first).name} and {paint(second).name}")
+          }
+
+          expect tab.count(css(".mat .hinge")) == hinge_count
+        }
+      }
+    }
+  }
 }
