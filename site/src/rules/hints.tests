@@ -1,17 +1,11 @@
-import random
 import ./puzzles { Code }
+import ./samples { every_kind, random_chain }
 
 test "following the hints mends any hinges, and leaves good ones alone" {
   set_time_limit(120s)
-  puzzle = each(Code.classic, Code.fresh(3, 2), Code.fresh(5, 0), Code.fresh(7, 5)).build()
+  puzzle = every_kind[each(0..every_kind.size)].build()
   for seed in 0..8 {
-    var rng = random.new(seed), hinges = puzzle.chain.possible_hinges()
-    rng.shuffle(edit hinges)
-    var chain = Chain(puzzle.chain.grid, puzzle.chain.pieces)
-    for hinge in hinges {
-      if not chain.are_joined(hinge.first, hinge.second) { chain.pin(hinge) }
-    }
-
+    var chain = random_chain(puzzle, puzzle.chain.possible_hinges(), seed)
     var guide = Guide(puzzle)
     for _ in 0..3 * chain.pieces.size {
       hint = guide.hint(chain)
@@ -23,4 +17,14 @@ test "following the hints mends any hinges, and leaves good ones alone" {
     expect guide.hint(chain) == Hint { verdict: :can_close, clue: :swing }
     expect guide.solution.chain.hinges == chain.hinges
   }
+}
+
+test "hints follow hinges that work only with the pieces in other places than the puzzle's own" {
+  set_time_limit(120s)
+  (seed, chain_seed) = each((8, 0), (24, 13), (29, 23))
+  puzzle = Code.fresh(7, seed).build()
+  chain = random_chain(puzzle, puzzle.chain.possible_hinges(), chain_seed)
+  expect puzzle.rehinged(chain, puzzle.turns()) is none
+  var guide = Guide(puzzle)
+  expect guide.hint(chain).verdict == :can_close and guide.solution.chain == chain
 }

@@ -1,4 +1,7 @@
 // Puzzles for tests that have to cover every size and both grids.
+import random
+import ./chain { Chain, Hinge }
+import ./dissection { Dissection }
 import ./grid { Grid }
 import ./puzzles { Code, fewest_pieces, most_pieces }
 
@@ -15,6 +18,25 @@ pub const every_kind: List<Code> = [
   :fresh(7, 3),
   :fresh(7, 5),
 ]
+
+// A whole chain of the puzzle's pieces, with some of these hinges.
+pub fn random_chain(puzzle: Dissection, take hinges: List<Hinge>, seed: Int) -> Chain {
+  var rng = random.new(seed), chain = Chain(puzzle.chain.grid, puzzle.chain.pieces)
+  rng.shuffle(edit hinges)
+  for hinge in hinges {
+    if not chain.are_joined(hinge.first, hinge.second) { chain.pin(hinge) }
+  }
+
+  chain
+}
+
+// Its hinges are at corners that meet in both figures, so it closes as the puzzle's own chain does.
+pub fn working_chain(puzzle: Dissection, seed: Int) -> Chain {
+  (grid, closing) = (puzzle.chain.grid, puzzle.closing)
+  shut = puzzle.chain.possible_hinges()
+    .filter(it => grid.place(it.at, closing[it.first]) == grid.place(it.at, closing[it.second]))
+  random_chain(puzzle, shut, seed)
+}
 
 test "the samples have a puzzle of each size on each grid" {
   set_time_limit(120s)

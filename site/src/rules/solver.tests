@@ -1,5 +1,6 @@
 import ./chain { pinned }
 import ./puzzles { Code }
+import ./samples { every_kind, working_chain }
 
 // Every way to join four pieces with three hinges.
 fn whole_chains(puzzle: Dissection) -> List<Chain> {
@@ -32,5 +33,15 @@ test "the solver agrees with trying every turn of every piece" {
   puzzle = Code.fresh(4, each(0..8)).build()
   for chain in whole_chains(puzzle) {
     expect (close(chain, puzzle) is not none) == closes_by_some_turns(chain, puzzle)
+  }
+}
+
+test "the solver closes any hinges that stay shut in a puzzle's own answer" {
+  set_time_limit(120s)
+  puzzle = every_kind[each(0..every_kind.size)].build()
+  for seed in 0..4 {
+    chain = working_chain(puzzle, seed)
+    found = close(chain, puzzle)
+    expect found?.chain == chain and found?.second == puzzle.second
   }
 }
