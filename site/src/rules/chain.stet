@@ -120,7 +120,18 @@ pub fn Chain.possible_hinges(self) -> List<Hinge> {
 }
 
 pub fn Chain.laid(self, placements: [Placement]) -> List<Polygon> {
+  claim @lays(placements, result)
+
+  // No piece is mirrored or stretched.
+  claim every piece, corners in @pieces { @grid.keeps_shape(corners, result[piece]) }
+
   List.filled_by(@pieces.size, piece => @grid.place_all(@pieces[piece], placements[piece]))
+}
+
+// Whether these shapes are the pieces, when they're laid like this.
+pub spec fn Chain.lays(self, placements: [Placement], shapes: [Polygon]) -> Bool {
+  shapes.size == @pieces.size <= placements.size
+    and every piece, corners in @pieces { @grid.lays(corners, placements[piece], shapes[piece]) }
 }
 
 // Whether every two pinned corners are at the same point, when the pieces are laid like this.

@@ -62,7 +62,38 @@ pub fn Grid.place(self, point: Point, placement: Placement) -> Point {
   @rotate(point, placement.turn).plus(placement.shift)
 }
 
+// Whether `laid` is where these points land.
+pub spec fn Grid.lays(self, points: [Point], placement: Placement, laid: [Point]) -> Bool {
+  laid.size == points.size
+    and every i, point in points { (laid[i].x, laid[i].y) == @landing(point, placement) }
+}
+
+// Whether any two corners are as far apart as they were, and any three run the same way round.
+pub spec fn Grid.keeps_shape(self, before: [Point], after: [Point]) -> Bool {
+  after.size == before.size and every i in 0..before.size {
+    every j in 0..before.size {
+      @squared_distance(after[i], after[j]) == @squared_distance(before[i], before[j])
+        and every k in 0..before.size {
+          exact_twist(after[i], after[j], after[k]) == exact_twist(before[i], before[j], before[k])
+        }
+    }
+  }
+}
+
+spec fn Grid.squared_distance(self, a: Point, b: Point) -> Int {
+  opaque
+  squared_length(self, b.x - a.x, b.y - a.y)
+}
+
+spec fn exact_twist(a: Point, b: Point, c: Point) -> Int {
+  opaque
+  cross(b.x - a.x, b.y - a.y, c.x - a.x, c.y - a.y)
+}
+
 pub fn Grid.place_all(self, points: [Point], placement: Placement) -> List<Point> {
+  claim @lays(points, placement, result)
+  claim @keeps_shape(points, result) by { laying_keeps_shape(self, points, placement, result) }
+
   points.map(point => @place(point, placement))
 }
 
@@ -94,8 +125,7 @@ proof fn turning_keeps_twist(grid: Grid, a: Point, b: Point, c: Point, steps: In
 pub proof fn never_mirrors(grid: Grid, placement: Placement, a: Point, b: Point, c: Point) {
   spec (p, q, r) =
     (grid.landing(a, placement), grid.landing(b, placement), grid.landing(c, placement))
-  claim cross(q.0 - p.0, q.1 - p.1, r.0 - p.0, r.1 - p.1)
-    == cross(b.x - a.x, b.y - a.y, c.x - a.x, c.y - a.y)
+  claim cross(q.0 - p.0, q.1 - p.1, r.0 - p.0, r.1 - p.1) == exact_twist(a, b, c)
 
   turning_keeps_twist(grid, a, b, c, placement.turn.floor_mod(grid.steps))
 }
@@ -117,8 +147,30 @@ proof fn turning_keeps_length(grid: Grid, a: Point, b: Point, steps: Int) {
 
 pub proof fn never_stretches(grid: Grid, placement: Placement, a: Point, b: Point) {
   spec (from, to) = (grid.landing(a, placement), grid.landing(b, placement))
-  claim squared_length(grid, to.0 - from.0, to.1 - from.1)
-    == squared_length(grid, b.x - a.x, b.y - a.y)
+  claim squared_length(grid, to.0 - from.0, to.1 - from.1) == grid.squared_distance(a, b)
 
   turning_keeps_length(grid, a, b, placement.turn.floor_mod(grid.steps))
+}
+
+proof fn laying_keeps_shape(grid: Grid, points: [Point], placement: Placement, laid: [Point]) {
+  require grid.lays(points, placement, laid)
+  claim grid.keeps_shape(points, laid)
+
+  prove every i in 0..points.size {
+    every j in 0..points.size {
+      grid.squared_distance(laid[i], laid[j]) == grid.squared_distance(points[i], points[j])
+    }
+  } by {
+    never_stretches(grid, placement, points[i], points[j])
+  }
+
+  prove every i in 0..points.size {
+    every j in 0..points.size {
+      every k in 0..points.size {
+        exact_twist(laid[i], laid[j], laid[k]) == exact_twist(points[i], points[j], points[k])
+      }
+    }
+  } by {
+    never_mirrors(grid, placement, points[i], points[j], points[k])
+  }
 }
