@@ -1,5 +1,5 @@
 // The player's chain, where it lies between moves, and the outline that it has to fill.
-import ./chain { Chain, Hinge }
+import ./chain { Chain, Hinge, joins_corners }
 import ./grid { Placement, Point }
 import ./links { links_from }
 import ./polygon { Polygon, slid }
@@ -17,13 +17,25 @@ pub type Board {
 }
   claim @chain.holds(@placements)
 
+  // No move changes a piece, and only `toggle` changes the hinges.
+  claim every method {
+    @chain.pieces == old @chain.pieces and @chain.grid == old @chain.grid
+  }
+  claim every method except [toggle] { @chain == old @chain }
+  claim every method except [move_outline] { @outline == old @outline }
+
 // The pieces start at home, which is in the first figure.
 pub fn Board.new(take chain: Chain, take outline: Polygon) -> Board {
+  claim result.chain == old chain and result.outline == old outline
+  claim every placement in result.placements { placement == Placement {} }
+
   placements = chain.hang(chain.pieces.map(_ => Placement {}))
   Board { chain, placements, outline }
 }
 
 pub fn Board.is_home(self, piece: Int) -> Bool {
+  claim if @placements[piece] == Placement {} { result }
+
   @placements[piece].shift == Point {} and @placements[piece].turn % @chain.grid.steps == 0
 }
 
@@ -31,19 +43,49 @@ pub fn Board.is_all_home(self) -> Bool { @chain.laid(@placements) == @chain.piec
 
 // Hinges go in and come out only between pieces that are at home.
 pub fn Board.reachable_hinges(self) -> List<Hinge> {
+  claim every hinge: Hinge {
+    result.has(hinge)
+      == (joins_corners(hinge, @chain.pieces) and @is_home(hinge.first) and @is_home(hinge.second))
+  }
+
   @chain.possible_hinges().filter(hinge => @is_home(hinge.first) and @is_home(hinge.second))
 }
 
 pub fn Board.toggle(edit self, hinge: Hinge) {
+  spec was_pinned = old @chain.hinges.has(hinge)
+  spec can_pin =
+    old (joins_corners(hinge, @chain.pieces) and not @chain.are_joined(hinge.first, hinge.second))
+  claim succeeds == (was_pinned or can_pin)
+  claim if fails { identical(self, old self) } else { @chain.hinges.has(hinge) != was_pinned }
+  claim every other: Hinge {
+    other == hinge or @chain.hinges.has(other) == (old @chain.hinges).has(other)
+  }
+
+  // Nothing moves when a hinge goes in or comes out between pieces that are at home.
+  claim if succeeds and old (@is_home(hinge.first) and @is_home(hinge.second)) {
+    @placements == old @placements
+  }
+
   var chain = @chain
   if chain.hinges.has(hinge) { chain.unpin(hinge) } else { chain.pin(hinge) }
   @placements = chain.hang(@placements)
   @chain = chain
 }
 
-pub fn Board.move_to(edit self, wanted: [Placement]) { @placements = @chain.hang(wanted) }
+pub fn Board.move_to(edit self, wanted: [Placement]) {
+  claim identical(self, Board { ..old self, placements: @placements })
+  claim every piece, placement in @placements { placement.turn == wanted[piece].turn }
+  claim every handle in @chain.handles { @placements[handle] == wanted[handle] }
+
+  // The chain can be put in any position that keeps its pinned corners together.
+  claim if @chain.holds(wanted) { @placements == wanted }
+
+  @placements = @chain.hang(wanted)
+}
 
 pub fn Board.bring_home(edit self) {
+  claim every placement in @placements { placement == Placement {} }
+
   fitted = @fitted()
   if not fitted.is_empty() { @traces = fitted }
   @move_to(@placements.map(_ => Placement {}))
@@ -65,6 +107,9 @@ pub fn Board.fitted(self) -> List<Mark> {
 
 // Slides the outline, along with its traces and any group that has a piece in it.
 pub fn Board.move_outline(edit self, by: Point) {
+  claim @chain.grid.lays(old @outline, Placement { shift: by }, @outline)
+  claim every piece, placement in @placements { placement.turn == (old @placements)[piece].turn }
+
   carried = @fitted().map(mark => @chain.handles[mark.piece])
   var wanted = copy @placements
   for handle in carried { wanted[handle] = @placements[handle].slid(by) }

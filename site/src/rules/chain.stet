@@ -49,7 +49,7 @@ spec fn breaks_none(lifted: [Bool], hinges: [Hinge]) -> Bool {
   every hinge in hinges { lifted[hinge.first] == lifted[hinge.second] }
 }
 
-fn joins_corners(hinge: Hinge, pieces: [Polygon]) -> Bool {
+pub fn joins_corners(hinge: Hinge, pieces: [Polygon]) -> Bool {
   hinge.second < pieces.size
     and pieces[hinge.first].has(hinge.at)
     and pieces[hinge.second].has(hinge.at)
@@ -57,6 +57,7 @@ fn joins_corners(hinge: Hinge, pieces: [Polygon]) -> Bool {
 
 pub fn Chain.new(grid: Grid, take pieces: List<Polygon>) -> Chain {
   require pieces.size > 0
+  claim result.grid == grid and result.pieces == old pieces and result.hinges.is_empty()
 
   handles = List.filled_by(pieces.size, piece => piece)
   Chain { grid, pieces, hinges: [], handles, wings: [] }
@@ -94,12 +95,19 @@ fn merged(handles: [Int], kept: Int, dropped: Int) -> List<Int> {
 }
 
 pub fn Chain.unpin(edit self, hinge: Hinge) {
+  claim @hinges == (old @hinges).filter(other => other != hinge)
+  claim @pieces == old @pieces and @grid == old @grid
+
   self = pinned(@grid, @pieces, @hinges.filter(other => other != hinge)) catch _ {
     panic("a chain was refused with fewer hinges")
   }
 }
 
 pub fn pinned(grid: Grid, pieces: [Polygon], hinges: [Hinge]) -> Chain {
+  claim if succeeds {
+    result.grid == grid and result.pieces == pieces and result.hinges == hinges
+  }
+
   var chain = Chain(grid, pieces.list())
   for hinge in hinges { chain.pin(hinge) }
   chain
@@ -107,16 +115,36 @@ pub fn pinned(grid: Grid, pieces: [Polygon], hinges: [Hinge]) -> Chain {
 
 // Every hinge that could go where two pieces' corners meet.
 pub fn Chain.possible_hinges(self) -> List<Hinge> {
+  claim every hinge: Hinge { result.has(hinge) == joins_corners(hinge, @pieces) }
+
   var found = List<Hinge>()
   for second, piece in @pieces {
+    invariant has_hinges_before(found, @pieces, 0, second)
+
     for first in 0..second {
-      for at in piece {
+      invariant has_hinges_before(found, @pieces, first, second)
+
+      for i, at in piece {
+        invariant has_hinges_before(found, @pieces, first, second)
+        invariant every earlier in piece[..i] {
+          if @pieces[first].has(earlier) { found.has(Hinge { first, second, at: earlier }) }
+        }
+
         if @pieces[first].has(at) { found.push(Hinge { first, second, at }) }
       }
     }
   }
 
   found
+}
+
+// Whether these are all real hinges, and include each one between an earlier pair of pieces.
+spec fn has_hinges_before(found: [Hinge], pieces: [Polygon], first: Int, second: Int) -> Bool {
+  (every hinge in found { joins_corners(hinge, pieces) }) and every hinge: Hinge {
+    if joins_corners(hinge, pieces) and (hinge.second, hinge.first) < (second, first) {
+      found.has(hinge)
+    }
+  }
 }
 
 pub fn Chain.laid(self, placements: [Placement]) -> List<Polygon> {
@@ -150,12 +178,14 @@ pub fn Chain.hang(self, wanted: [Placement]) -> List<Placement> {
   claim @holds(result)
   claim every piece, placement in result { placement.turn == wanted[piece].turn }
   claim every handle in @handles { result[handle] == wanted[handle] }
+  claim if @holds(wanted) { result == wanted }
 
   var placements = wanted.list()
   for i, hinge in @hinges {
     invariant placements.size == @pieces.size
     invariant every piece, placement in placements { placement.turn == wanted[piece].turn }
     invariant every earlier in @hinges[..i] { is_shut(@grid, earlier, placements) }
+    invariant if @holds(wanted) { placements == wanted }
 
     gap = @grid.place(hinge.at, placements[hinge.first])
       .minus(@grid.place(hinge.at, placements[hinge.second]))

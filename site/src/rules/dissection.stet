@@ -20,6 +20,10 @@ pub type Dissection {
   claim is_covered_once(@chain.pieces, @first.outline)
   claim is_covered_once(@chain.laid(@closing), @second.outline)
 
+pub spec fn Dissection.is_made_of(self, chain: Chain, first: Figure, second: Figure) -> Bool {
+  @chain == chain and @first == first and @second == second
+}
+
 // The chain has to make the second figure when each piece is given its turn, though it may make it
 // anywhere and any way up.
 pub fn Dissection.of(
@@ -28,6 +32,8 @@ pub fn Dissection.of(
   take second: Figure,
   turns: [Int],
 ) -> Dissection? {
+  claim if result is some(found) { found.is_made_of(chain, old first, old second) }
+
   if turns.size != chain.pieces.size or not chain.is_whole() { return none }
   folded = chain.laid(chain.hang(turns.map(turn => Placement { turn })))
   way = try way_into(chain.grid, folded, second.outline)
@@ -41,6 +47,8 @@ pub fn Dissection.of(
 
 // The same two figures, made by another chain.
 pub fn Dissection.rehinged(self, chain: Chain, turns: [Int]) -> Dissection? {
+  claim if result is some(found) { found.is_made_of(chain, @first, @second) }
+
   Dissection.of(chain, copy @first, copy @second, turns)
 }
 

@@ -11,11 +11,20 @@ pub type Verdict = unfinished | can_close | cannot_close
 pub data Hint { verdict: Verdict, clue: Clue }
 
 pub type Guide { pub readonly solution: Dissection, pub readonly pieces_shown: Int = 0 }
+  // Hints are always about the puzzle's own figures.
+  claim every method {
+    @solution.first == old @solution.first and @solution.second == old @solution.second
+  }
 
 pub fn Guide.new(take puzzle: Dissection) -> Guide { Guide { solution: puzzle } }
 
 // Switches to the player's own answer, if their hinges can work.
 pub fn Guide.follow(edit self, chain: Chain) -> Verdict {
+  claim (result == :unfinished) == (chain.hinges.size != chain.pieces.size - 1)
+
+  // It never says that hinges can work unless it has an answer that uses them.
+  claim if result == :can_close { @solution.chain == chain } else { identical(self, old self) }
+
   if not chain.is_whole() { return :unfinished }
 
   // The same places are tried first, so that earlier hints stay true if they can.

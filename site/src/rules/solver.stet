@@ -11,6 +11,8 @@ import ./room { Room }
 type Trial { placements: List<Placement>, room: Room }
 
 pub fn close(chain: Chain, puzzle: Dissection) -> Dissection? {
+  claim if result is some(found) { found.is_made_of(chain, puzzle.first, puzzle.second) }
+
   if not chain.is_whole() { return none }
   empty = Trial {
     placements: chain.pieces.map(_ => Placement {}),
@@ -32,6 +34,8 @@ pub fn close(chain: Chain, puzzle: Dissection) -> Dissection? {
 }
 
 fn finish(trial: Trial, links: [Link], chain: Chain, puzzle: Dissection) -> Dissection? {
+  claim if result is some(found) { found.is_made_of(chain, puzzle.first, puzzle.second) }
+
   link = links.first() else return puzzle.rehinged(chain, trial.placements.map(it => it.turn))
 
   pin = chain.grid.place(link.at, trial.placements[link.parent])
