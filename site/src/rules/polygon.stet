@@ -1,11 +1,19 @@
 // Polygons, and the test of whether some of them fill another exactly.
-import ./edge { Edge, winding }
+import ./edge { Edge, Spot, winding }
 import ./grid { Grid, Placement, Point, cell_side, twist }
 
 // The corners of a piece or an outline, clockwise on the screen.
 pub type Polygon = List<Point>
 
+// A side goes from each corner to the next, and from the last to the first.
+spec fn sides_of(polygon: [Point]) -> [Edge] {
+  range_list(0, polygon.size)
+    .map(i => Edge { from: polygon[i], to: polygon[if i + 1 < polygon.size { i + 1 } else { 0 }] })
+}
+
 pub fn edges(polygon: [Point]) -> List<Edge> {
+  claim result == sides_of(polygon)
+
   List.filled_by(polygon.size, i => Edge { from: polygon[i], to: polygon[(i + 1) % polygon.size] })
 }
 
@@ -17,7 +25,7 @@ pub fn double_area(polygon: [Point]) -> Int {
 
 // A point on a side that two polygons share is covered by just one of them.
 pub fn covers(polygon: [Point], point: Point) -> Bool {
-  claim result == (winding(edges(polygon), point) != 0)
+  claim result == (winding(sides_of(polygon), Spot.at(point)) != 0)
 
   edges(polygon).sum(side => side.crossing(point)) != 0
 }
@@ -31,18 +39,18 @@ pub fn fills(pieces: [Polygon], outline: [Point]) -> Bool {
   var sides = List<Edge>()
   border = edges(outline)
   for i, side in border {
-    invariant every point: Point { winding(sides, point) == -winding(border[..i], point) }
+    invariant every spot: Spot { winding(sides, spot) == -winding(border[..i], spot) }
 
-    prove every point: Point { winding([side.reversed()], point) == -winding([side], point) } by {
-      edge.reversing_negates(side, point)
+    prove every spot: Spot { winding([side.reversed()], spot) == -winding([side], spot) } by {
+      edge.reversing_negates(side, spot)
     }
 
     sides.push(side.reversed())
   }
 
   for i, piece in pieces {
-    invariant every point: Point {
-      winding(sides, point) == layers(pieces[..i], point) - winding(border, point)
+    invariant every spot: Spot {
+      winding(sides, spot) == layers(pieces[..i], spot) - winding(border, spot)
     }
 
     sides.extend(edges(piece))
@@ -51,13 +59,13 @@ pub fn fills(pieces: [Polygon], outline: [Point]) -> Bool {
   edge.cancel_out(sides)
 }
 
-// Each point in the outline is under one piece, and each point outside it is under none.
+// Each spot in the outline is under one piece, and each spot outside it is under none.
 pub spec fn is_covered_once(pieces: [Polygon], outline: [Point]) -> Bool {
-  every point: Point { layers(pieces, point) == winding(edges(outline), point) }
+  every spot: Spot { layers(pieces, spot) == winding(sides_of(outline), spot) }
 }
 
-spec fn layers(pieces: [Polygon], point: Point) -> Int {
-  pieces.sum(piece => winding(edges(piece), point))
+spec fn layers(pieces: [Polygon], spot: Spot) -> Int {
+  pieces.sum(piece => winding(sides_of(piece), spot))
 }
 
 // The least and the greatest x and y.
