@@ -1,5 +1,7 @@
-// Edges that have a direction, and the proof that edges which cancel out enclose nothing.
-import ./grid { Point, twist }
+// Edges that have a direction, and the test of whether some of them enclose nothing.
+import ./grid { Point, exact_twist, twist }
+
+part proofs/edge
 
 pub data Edge { from: Point, to: Point }
 
@@ -22,13 +24,20 @@ pub fn Edge.crossing(self, point: Point) -> Int {
 
 // Joins edges that follow each other along a line, and says if they all shrink to nothing.
 pub fn cancel_out(edges: [Edge]) -> Bool {
-  claim if result {
-    every spot: Spot { winding(edges, spot) == 0 }
-  }
+  claim if result { enclose_nothing(edges) }
+  claim if are_closed(edges) and enclose_nothing(edges) { result }
 
   var rest = edges.list()
   loop {
     invariant every spot: Spot { winding(rest, spot) == winding(edges, spot) }
+    invariant every point: Point { departures(rest, point) == departures(edges, point) }
+
+    proof if are_closed(edges)
+        and enclose_nothing(edges)
+        and rest.last() is some(last)
+        and last.from != last.to {
+      has_no_loose_end(rest, last)
+    }
 
     Edge { from, to } = rest.pop() else return true
     if from == to { continue }
@@ -49,6 +58,23 @@ pub fn cancel_out(edges: [Edge]) -> Bool {
 // outside.
 pub spec fn winding(edges: [Edge], spot: Spot) -> Int {
   edges.sum(edge => ray_crossing(edge.from, edge.to, spot))
+}
+
+pub spec fn enclose_nothing(edges: [Edge]) -> Bool {
+  every spot: Spot { winding(edges, spot) == 0 }
+}
+
+// Whether as many edges leave each point as arrive there, as a polygon's sides do.
+pub spec fn are_closed(edges: [Edge]) -> Bool {
+  every point: Point { departures(edges, point) == 0 }
+}
+
+pub spec fn departures(edges: [Edge], point: Point) -> Int {
+  edges.sum(edge => departure(edge, point))
+}
+
+pub spec fn departure(edge: Edge, point: Point) -> Int {
+  (if edge.from == point { 1 } else { 0 }) - (if edge.to == point { 1 } else { 0 })
 }
 
 spec fn ray_crossing(from: Point, to: Point, spot: Spot) -> Int {

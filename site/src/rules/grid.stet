@@ -14,6 +14,8 @@ pub fn Point.minus(self, other: Point) -> Point { Point { x: @x - other.x, y: @y
 // Twice the area of a triangle. It's positive if the corners run clockwise on the screen, negative
 // in a mirror, and zero if they're in line.
 pub fn twist(a: Point, b: Point, c: Point) -> Int {
+  claim result == exact_twist(a, b, c)
+
   (b.x - a.x) * (c.y - a.y) - (b.y - a.y) * (c.x - a.x)
 }
 
@@ -85,7 +87,7 @@ spec fn Grid.squared_distance(self, a: Point, b: Point) -> Int {
   squared_length(self, b.x - a.x, b.y - a.y)
 }
 
-spec fn exact_twist(a: Point, b: Point, c: Point) -> Int {
+pub spec fn exact_twist(a: Point, b: Point, c: Point) -> Int {
   opaque
   cross(b.x - a.x, b.y - a.y, c.x - a.x, c.y - a.y)
 }

@@ -1,6 +1,8 @@
 // Polygons, and the test of whether some of them fill another exactly.
-import ./edge { Edge, Spot, winding }
+import ./edge { Edge, Spot, are_closed, departure, departures, enclose_nothing, winding }
 import ./grid { Grid, Placement, Point, cell_side, twist }
+
+part proofs/polygon
 
 // The corners of a piece or an outline, clockwise on the screen.
 pub type Polygon = List<Point>
@@ -34,28 +36,16 @@ pub fn covers(polygon: [Point], point: Point) -> Bool {
 // do, each stretch of a piece's side is matched by a neighbor's or by the outline's, and they all
 // cancel.
 pub fn fills(pieces: [Polygon], outline: [Point]) -> Bool {
-  claim if result { is_covered_once(pieces, outline) }
+  claim result == is_covered_once(pieces, outline)
 
-  var sides = List<Edge>()
-  border = edges(outline)
-  for i, side in border {
-    invariant every spot: Spot { winding(sides, spot) == -winding(border[..i], spot) }
-
-    prove every spot: Spot { winding([side.reversed()], spot) == -winding([side], spot) } by {
-      edge.reversing_negates(side, spot)
-    }
-
-    sides.push(side.reversed())
-  }
-
+  var sides = edges(outline).map(side => side.reversed())
   for i, piece in pieces {
-    invariant every spot: Spot {
-      winding(sides, spot) == layers(pieces[..i], spot) - winding(border, spot)
-    }
+    invariant sides == seams(pieces[..i], outline)
 
     sides.extend(edges(piece))
   }
 
+  proof seams_decide_filling(pieces, outline)
   edge.cancel_out(sides)
 }
 
