@@ -1,7 +1,7 @@
 // Edges that have a direction, and the test of whether some of them enclose nothing.
 import ./grid { Point, exact_twist, twist }
 
-part proofs/edge
+part proofs/cancel_out
 
 pub data Edge { from: Point, to: Point }
 

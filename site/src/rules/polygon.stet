@@ -1,8 +1,9 @@
 // Polygons, and the test of whether some of them fill another exactly.
 import ./edge { Edge, Spot, are_closed, departure, departures, enclose_nothing, winding }
-import ./grid { Grid, Placement, Point, cell_side, twist }
+import ./grid { Grid, Placement, Point, cell_side, exact_twist, twist }
 
-part proofs/polygon
+part proofs/fills
+part proofs/way_into
 
 // The corners of a piece or an outline, clockwise on the screen.
 pub type Polygon = List<Point>
@@ -71,18 +72,82 @@ pub fn bounds(points: [Point]) -> (Point, Point) {
 
 // The leftmost of the topmost points. It's always a corner of the shape that they make.
 pub fn first_corner(points: [Point]) -> Point {
+  claim is_first(points, result)
+
   points.min_by(point => (point.y, point.x)) else panic("a shape has no corners")
+}
+
+spec fn is_first(points: [Point], top: Point) -> Bool {
+  points.has(top) and every point in points { not is_before(point, top) }
+}
+
+spec fn is_before(a: Point, b: Point) -> Bool { a.y < b.y or (a.y == b.y and a.x < b.x) }
+
+// Whether it turns clockwise at its first corner, as every simple clockwise polygon does.
+spec fn is_clockwise(polygon: [Point]) -> Bool {
+  every arriving in sides_of(polygon) {
+    every leaving in sides_of(polygon) {
+      if arriving.to == leaving.from and is_first(polygon, arriving.to) {
+        exact_twist(arriving.from, arriving.to, leaving.to) > 0
+      }
+    }
+  }
+}
+
+pub spec fn is_tiling(pieces: [Polygon], outline: [Point]) -> Bool {
+  is_covered_once(pieces, outline)
+    and is_clockwise(outline)
+    and every piece in pieces { is_clockwise(piece) }
+}
+
+// Whether `laid` is where the pieces land, when they're all moved in the same way.
+pub spec fn lays_as_one(grid: Grid, pieces: [Polygon], way: Placement, laid: [Polygon]) -> Bool {
+  laid.size == pieces.size and every i, piece in pieces { grid.lays(piece, way, laid[i]) }
 }
 
 // How to turn and slide the pieces, all as one, so that they fill the outline.
 pub fn way_into(grid: Grid, pieces: [Polygon], outline: [Point]) -> Placement? {
+  claim if result is some(way) {
+    any laid: List<Polygon> {
+      lays_as_one(grid, pieces, way, laid) and is_covered_once(laid, outline)
+    }
+  }
+
+  // If there's a way, it finds one.
+  claim every way: Placement {
+    if is_way_into(grid, pieces, outline, way) { result is not none }
+  }
+
   for turn in 0..grid.steps {
+    invariant every other: Placement {
+      if is_way_into(grid, pieces, outline, other) { other.turn.floor_mod(grid.steps) >= turn }
+    }
+
     corners = grid.place_all(pieces.flatten(), Placement { turn })
-    way = Placement { turn, shift: first_corner(outline).minus(first_corner(corners)) }
-    if fills(pieces.map(piece => grid.place_all(piece, way)), outline) { return way }
+    (top, tip) = (first_corner(corners), first_corner(outline))
+    way = Placement { turn, shift: tip.minus(top) }
+    moved = pieces.map(piece => grid.place_all(piece, way))
+    prove lays_as_one(grid, pieces, way, moved)
+    if fills(moved, outline) { return way }
+    prove every other: Placement {
+      every laid: List<Polygon> {
+        if lays_as_one(grid, pieces, other, laid) and is_tiling(laid, outline) {
+          other.turn.floor_mod(grid.steps) != turn
+        }
+      }
+    } by {
+      shift_is_forced(grid, pieces, outline, other, laid, turn, corners, top, tip)
+      lands_in_one_place(grid, pieces, way, laid, moved)
+    }
   }
 
   none
+}
+
+pub spec fn is_way_into(grid: Grid, pieces: [Polygon], outline: [Point], way: Placement) -> Bool {
+  any laid: List<Polygon> {
+    lays_as_one(grid, pieces, way, laid) and is_tiling(laid, outline)
+  }
 }
 
 // Reads a polygon such as "00 20 02", in which each corner is an x and a y in whole cells.
