@@ -1,8 +1,10 @@
 // Pieces and the hinges between them. A piece is known by its place in the list, and every point
 // here is where it lies in the first figure.
 import json { Json }
-import ./grid { Grid, Placement, Point }
-import ./polygon { Polygon }
+import ./grid { Grid, Placement, Point, moves_combine }
+import ./polygon { Polygon, lays_as_one }
+
+part proofs/rigid_chain
 
 pub data Hinge { first: Int, second: Int, at: Point } where 0 <= first < second
 pub Hinge is Json

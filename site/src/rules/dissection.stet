@@ -1,9 +1,12 @@
 // A chain that closes into two figures. A puzzle is one of these with its hinges kept secret, and
 // the player's answer is another, so both have to pass the same test.
 import json { Json }
-import ./chain { Chain }
-import ./grid { Placement }
-import ./polygon { Polygon, fills, is_covered_once, way_into }
+import ./chain { Chain, moves_as_one }
+import ./grid { Placement, Point }
+import ./polygon {
+  Polygon, fills, is_covered_once, is_tiling, is_way_into, lands_in_one_place, lays_as_one,
+  way_into,
+}
 
 pub data Figure { name: Text, outline: Polygon }
 pub Figure is Json
@@ -24,6 +27,38 @@ pub spec fn Dissection.is_made_of(self, chain: Chain, first: Figure, second: Fig
   @chain == chain and @first == first and @second == second
 }
 
+// Whether it closes with its pieces at these angles to each other.
+pub spec fn Dissection.has_angles(self, turns: [Int]) -> Bool {
+  turns.size == @closing.size
+    and every piece, turn in turns { @closing[piece].turn - @closing[0].turn == turn - turns[0] }
+}
+
+// Whether the chain is whole, and can lie in the outline with its pieces at these angles to each
+// other.
+pub spec fn closes_into(chain: Chain, turns: [Int], outline: [Point]) -> Bool {
+  chain.hinges.size == chain.pieces.size - 1 and any layout: Layout {
+    layout.is_of(chain, turns) and is_tiling(layout.shapes, outline)
+  }
+}
+
+// A chain as it lies somewhere, spun as a whole by some steps. Only claims use this.
+type Layout { spin: Int, placements: List<Placement>, shapes: List<Polygon> }
+
+spec fn Layout.is_of(self, chain: Chain, turns: [Int]) -> Bool {
+  chain.holds(@placements)
+    and chain.lays(@placements, @shapes)
+    and turns.size == @placements.size
+    and every piece, turn in turns {
+      chain.grid.is_same_turn(@placements[piece].turn, turn + @spin)
+    }
+}
+
+spec fn Layout.way(self) -> Placement {
+  require @placements.size > 0
+
+  Placement { turn: @spin, shift: @placements[0].shift }
+}
+
 // The chain has to make the second figure when each piece is given its turn, though it may make it
 // anywhere and any way up.
 pub fn Dissection.of(
@@ -32,22 +67,51 @@ pub fn Dissection.of(
   take second: Figure,
   turns: [Int],
 ) -> Dissection? {
-  claim if result is some(found) { found.is_made_of(chain, old first, old second) }
+  claim if result is some(found) {
+    found.is_made_of(chain, old first, old second) and found.has_angles(turns)
+  }
+
+  // Any hinges that fill both outlines are accepted.
+  claim if is_covered_once(chain.pieces, old first.outline)
+      and closes_into(chain, turns, old second.outline) {
+    result is not none
+  }
 
   if turns.size != chain.pieces.size or not chain.is_whole() { return none }
-  folded = chain.laid(chain.hang(turns.map(turn => Placement { turn })))
+  hung = chain.hang(turns.map(turn => Placement { turn }))
+  folded = chain.laid(hung)
+  prove every layout: Layout {
+    if layout.is_of(chain, turns) and is_tiling(layout.shapes, second.outline) {
+      is_way_into(chain.grid, folded, second.outline, layout.way())
+    }
+  } by {
+    moves_as_one(chain, layout.way(), hung, layout.placements, folded, layout.shapes)
+  }
+
   way = try way_into(chain.grid, folded, second.outline)
   closing = chain.hang(turns.map(turn => Placement { turn: turn + way.turn, shift: way.shift }))
-  if not fills(chain.pieces, first.outline) or not fills(chain.laid(closing), second.outline) {
-    return none
+  closed = chain.laid(closing)
+  proof moves_as_one(chain, way, hung, closing, folded, closed)
+  prove every shapes: List<Polygon> {
+    if lays_as_one(chain.grid, folded, way, shapes) { shapes == closed }
+  } by {
+    lands_in_one_place(chain.grid, folded, way, shapes, closed)
   }
+
+  if not fills(chain.pieces, first.outline) or not fills(closed, second.outline) { return none }
 
   Dissection { chain, first, second, closing }
 }
 
 // The same two figures, made by another chain.
 pub fn Dissection.rehinged(self, chain: Chain, turns: [Int]) -> Dissection? {
-  claim if result is some(found) { found.is_made_of(chain, @first, @second) }
+  claim if result is some(found) {
+    found.is_made_of(chain, @first, @second) and found.has_angles(turns)
+  }
+
+  claim if chain.pieces == @chain.pieces and closes_into(chain, turns, @second.outline) {
+    result is not none
+  }
 
   Dissection.of(chain, copy @first, copy @second, turns)
 }

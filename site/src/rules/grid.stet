@@ -2,6 +2,8 @@
 // rules never have to decide what's close enough.
 import json { Json }
 
+part proofs/two_moves
+
 // The length of a cell's side. It's fine enough for cuts that don't follow the grid's lines.
 pub const cell_side = 100
 
@@ -56,6 +58,10 @@ spec fn Grid.turned(self, point: Point, steps: Int) -> (Int, Int) {
   if steps <= 0 { return (point.x, point.y) }
   (x, y) = @turned(point, steps - 1)
   (-y, if self == :square { x } else { x + y })
+}
+
+pub spec fn Grid.is_same_turn(self, turn: Int, other: Int) -> Bool {
+  turn.floor_mod(@steps) == other.floor_mod(@steps)
 }
 
 pub fn Grid.place(self, point: Point, placement: Placement) -> Point {

@@ -195,7 +195,7 @@ proof fn shift_is_forced(
   first_corners_agree(laid, outline, laid[piece][corner], tip)
 }
 
-proof fn lands_in_one_place(
+pub proof fn lands_in_one_place(
   grid: Grid,
   pieces: [Polygon],
   way: Placement,
