@@ -30,6 +30,14 @@ pub var ending: Ending? = none
 var guide = Guide(@puzzle)
 pub var remark: Remark? = none
 
+// The board and the hints are always those of the puzzle that's open.
+tested claim @board.chain.pieces == @puzzle.chain.pieces and @board.chain.grid == @puzzle.chain.grid
+tested claim @board.outline == placed_outline(@puzzle, @is_tall)
+tested claim @guide.solution.second == @puzzle.second
+
+// Nothing leaves a closed chain on the mat unnoticed.
+tested claim @ending is not none or @board.answer(@puzzle) is none
+
 pub live rig = Rig(@board.chain)
 pub live can_take_back = @ending is none and @history.can_undo()
 pub live fitted = @board.fitted()
@@ -99,8 +107,7 @@ fn make_move(take next: Board) {
   @remark = none
   if next != @board { @history.record(@board) }
   @board = next
-  turns = @board.placements.map(placement => placement.turn)
-  if @puzzle.rehinged(@board.chain, turns) is some(solution) {
+  if @board.answer(@puzzle) is some(solution) {
     @ending = Ending { solution, since: playback.seconds }
     collection.keep(@code, solution)
   }

@@ -1,5 +1,6 @@
 // The player's chain, where it lies between moves, and the outline that it has to fill.
 import ./chain { Chain, Hinge, joins_corners }
+import ./dissection { Dissection, closes_into }
 import ./grid { Placement, Point }
 import ./links { links_from }
 import ./polygon { Polygon, slid }
@@ -81,6 +82,21 @@ pub fn Board.move_to(edit self, wanted: [Placement]) {
   claim if @chain.holds(wanted) { @placements == wanted }
 
   @placements = @chain.hang(wanted)
+}
+
+// The player's answer, if the chain makes the puzzle's second figure anywhere on the mat.
+pub fn Board.answer(self, puzzle: Dissection) -> Dissection? {
+  spec turns = @placements.map(placement => placement.turn)
+  claim if @chain.pieces == puzzle.chain.pieces
+      and closes_into(@chain, turns, puzzle.second.outline) {
+    result is not none
+  }
+
+  claim if result is some(found) {
+    found.is_made_of(@chain, puzzle.first, puzzle.second) and found.has_angles(turns)
+  }
+
+  puzzle.rehinged(@chain, @placements.map(placement => placement.turn))
 }
 
 pub fn Board.bring_home(edit self) {

@@ -107,7 +107,7 @@ pub fn Grid.place_all(self, points: [Point], placement: Placement) -> List<Point
 
 // The placement with this turn that takes one point to another.
 pub fn Grid.taking(self, from: Point, to: Point, turn: Int) -> Placement {
-  claim @place(from, result) == to and result.turn == turn
+  claim @landing(from, result) == (to.x, to.y) and result.turn == turn
 
   Placement { turn, shift: to.minus(@rotate(from, turn)) }
 }
