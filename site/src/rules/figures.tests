@@ -20,3 +20,9 @@ test "no two figures are alike, even turned or in a mirror" {
     }
   }
 }
+
+test "a figure that faces back is its mirror image" {
+  flag = Figure { name: "flag", outline: sketch("00 20 01") }
+  mirrored = Grid.all.map(grid => facing_back(grid, flag).outline.map(it => (it.x, it.y)))
+  expect mirrored == [[(0, 100), (-200, 0), (0, 0)], [(-100, 100), (-200, 0), (0, 0)]]
+}

@@ -1,3 +1,6 @@
+import ./figures { facing_back, families }
+import ./puzzles { Code, fewest_pieces, most_pieces }
+
 const square = sketch("00 20 22 02")
 
 test "a polygon covers what's inside it, and not its notches" {
@@ -46,4 +49,52 @@ test "a shape can be turned into its outline, but not into its mirror image" {
   expect way_into(:square, [boot], sketch("51 81 82 62 63 53"))
     == Placement { turn: 1, shift: Point { x: 800, y: 100 } }
   expect way_into(:square, [boot], sketch("10 20 23 03 02 12")) is none
+}
+
+fn lies_on(point: Point, side: Edge) -> Bool {
+  (a, b) = (side.from.minus(point), side.to.minus(point))
+  twist(side.from, side.to, point) == 0 and a.x * b.x + a.y * b.y <= 0
+}
+
+fn straddles(side: Edge, line: Edge) -> Bool {
+  twist(line.from, line.to, side.from) * twist(line.from, line.to, side.to) < 0
+}
+
+// The proofs count windings, which are layers only for shapes like this.
+fn is_simple_and_clockwise(shape: [Point]) -> Bool {
+  // So the claims that an answer is accepted do apply to such shapes.
+  tested claim if result { is_clockwise(shape) }
+
+  sides = edges(shape)
+  double_area(shape) > 0
+    and shape.all(corner => sides.count(side => lies_on(corner, side)) == 2)
+    and not sides.any(a => sides.any(b => straddles(a, b) and straddles(b, a)))
+}
+
+test "a shape that's backward, crossed, pinched or whiskered isn't simple and clockwise" {
+  corners = each("00 02 22 20", "00 40 13 33", "00 40 44 20 04", "01 11 10 11 21 22 02")
+  expect not is_simple_and_clockwise(sketch(corners))
+}
+
+test "every figure is simple and clockwise, whichever way it faces" {
+  for family in families {
+    for figure in family.figures {
+      expect is_simple_and_clockwise(figure.outline)
+      expect is_simple_and_clockwise(facing_back(family.grid, figure).outline)
+    }
+  }
+}
+
+test "a puzzle's shapes are simple and clockwise, however they're turned" {
+  set_time_limit(120s)
+  piece_count = each(fewest_pieces..=most_pieces)
+  for code in List.filled_by(12, seed => Code.fresh(piece_count, seed)) + [Code.classic] {
+    puzzle = code.build()
+    grid = puzzle.chain.grid
+    for shape in puzzle.chain.pieces + [puzzle.first.outline, puzzle.second.outline] {
+      for turn in 0..grid.steps {
+        expect is_simple_and_clockwise(grid.place_all(shape, Placement { turn }))
+      }
+    }
+  }
 }
