@@ -115,3 +115,15 @@ test "a piece that fits stays put, however far its neighbor is pulled" {
   drag(tab, (550.0, 450.0), (-400.0, 0.0))
   expect corners(tab, ".mat .piece.red")[..2] == [(500, 100), (600, 100)]
 }
+
+test "a hinge holds at once, though its piece is still flying home" {
+  tab = open_tab("/")
+  for _ in 0..4 { tab.press_in("The blue piece", "right") }
+  wait(1s)
+  tab.click("Back to pinning")
+  tab.click("Pin red and blue at corner 6")
+  for _ in 0..10 {
+    expect corners(tab, ".mat .piece.red").has(corners(tab, blue)[0])
+    wait(20ms)
+  }
+}

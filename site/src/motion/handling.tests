@@ -1,8 +1,10 @@
+import random
 import ../rules/chain { Hinge, pinned }
 import ../rules/grid { Point }
 import ../rules/polygon { sketch }
 import ../rules/puzzles { Code }
-import ./checks { pins_hold }
+import ../rules/samples { every_kind, random_chain }
+import ./checks { is_copy, pins_hold, shapes_hold }
 import ./springs { Springs }
 
 // Three squares in a row, hinged along the top.
@@ -70,6 +72,32 @@ test "pins hold through any drag, and the drawn chain comes to rest" (pulls: [(u
 
   springs.chase(rig, pose, 2.0)
   expect springs.pose == pose
+}
+
+test "any chain, whole or in parts, keeps its pins and its shapes as it's dragged and dropped" {
+  set_time_limit(120s)
+  puzzle = every_kind[each(0..every_kind.size)].build()
+  for seed in 0..6 {
+    var rng = random.new(seed), chain = random_chain(puzzle, puzzle.chain.possible_hinges(), seed)
+    for _ in 0..seed % 3 { chain.unpin(copy chain.hinges[0]) }
+    rig = Rig(chain)
+    var board = Board(chain, puzzle.second.outline)
+    var pose = rig.pose(board.placements)
+    var springs = Springs(pose)
+    for _ in 0..10 {
+      piece = rng.below(pose.size)
+      pointer = Vector { x: rng.float() - 0.5, y: rng.float() - 0.5 } * 2000.0
+      Grip(pose, piece, rig.shapes(pose)[piece][rng.below(3)], []).pull(rig, edit pose, pointer)
+      springs.chase(rig, pose, 0.05)
+      expect pins_hold(rig, pose) and pins_hold(rig, springs.pose)
+      expect shapes_hold(rig, pose) and shapes_hold(rig, springs.pose)
+
+      // What's drawn at rest is the exact position that the proofs are about.
+      board.move_to(settle(rig, pose, piece, board))
+      pose = rig.pose(board.placements)
+      expect is_copy(chain.grid, rig.shapes(pose).flatten(), chain.laid(board.placements).flatten())
+    }
+  }
 }
 
 test "every kind of puzzle can be turned and carried into its outline" {
