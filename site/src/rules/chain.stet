@@ -121,11 +121,7 @@ pub fn Chain.possible_hinges(self) -> List<Hinge> {
 
   var found = List<Hinge>()
   for second, piece in @pieces {
-    invariant has_hinges_before(found, @pieces, 0, second)
-
     for first in 0..second {
-      invariant has_hinges_before(found, @pieces, first, second)
-
       for i, at in piece {
         invariant has_hinges_before(found, @pieces, first, second)
         invariant every earlier in piece[..i] {

@@ -3,10 +3,7 @@
 import json { Json }
 import ./chain { Chain, moves_as_one }
 import ./grid { Placement, Point }
-import ./polygon {
-  Polygon, fills, is_covered_once, is_tiling, is_way_into, lands_in_one_place, lays_as_one,
-  way_into,
-}
+import ./polygon { Polygon, fills, is_covered_once, is_tiling, is_way_into, lays_as_one, way_into }
 
 pub data Figure { name: Text, outline: Polygon }
 pub Figure is Json
@@ -80,6 +77,8 @@ pub fn Dissection.of(
   if turns.size != chain.pieces.size or not chain.is_whole() { return none }
   hung = chain.hang(turns.map(turn => Placement { turn }))
   folded = chain.laid(hung)
+
+  // Any layout with these angles is the folded chain, turned and slid.
   prove every layout: Layout {
     if layout.is_of(chain, turns) and is_tiling(layout.shapes, second.outline) {
       is_way_into(chain.grid, folded, second.outline, layout.way())
@@ -91,11 +90,11 @@ pub fn Dissection.of(
   way = try way_into(chain.grid, folded, second.outline)
   closing = chain.hang(turns.map(turn => Placement { turn: turn + way.turn, shift: way.shift }))
   closed = chain.laid(closing)
+
+  // Hanging the chain again puts each piece just where `way_into` had it.
   proof moves_as_one(chain, way, hung, closing, folded, closed)
   prove every shapes: List<Polygon> {
     if lays_as_one(chain.grid, folded, way, shapes) { shapes == closed }
-  } by {
-    lands_in_one_place(chain.grid, folded, way, shapes, closed)
   }
 
   if not fills(chain.pieces, first.outline) or not fills(closed, second.outline) { return none }

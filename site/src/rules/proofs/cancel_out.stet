@@ -57,9 +57,6 @@ proof fn leading_term_decides(large: Int, small: Int, tiny: Int, zoom: Int) {
   require zoom > magnitude(small) + magnitude(tiny)
   claim (blend(large, small, tiny, zoom) > 0) == (leading(large, small, tiny) > 0)
   claim (blend(large, small, tiny, zoom) < 0) == (leading(large, small, tiny) < 0)
-
-  scaling_keeps_order(large, 0, zoom)
-  scaling_keeps_order(large * zoom + small, 0, zoom)
 }
 
 spec fn magnitude(number: Int) -> Int { max(number, -number) }
@@ -97,6 +94,8 @@ proof fn crossing_settles(nudge: Nudge, corner: Point, edge: Edge, zoom: Int) {
   offset = edge.across(corner.x - edge.from.x, corner.y - edge.from.y)
   (small, tiny) = (edge.across(nudge.x, nudge.y), edge.across(nudge.aside_x, nudge.aside_y))
   prove side(edge.from, edge.to, nudge.spot(corner, zoom)) == blend(offset, small, tiny, zoom)
+
+  // A crossing goes by three signs: the side of the edge, and the height against each end.
   leading_term_decides(offset, small, tiny, zoom)
   leading_term_decides(corner.y - edge.from.y, nudge.y, nudge.aside_y, zoom)
   leading_term_decides(corner.y - edge.to.y, nudge.y, nudge.aside_y, zoom)
@@ -117,8 +116,6 @@ proof fn winding_settles(nudge: Nudge, corner: Point, edges: [Edge]) {
   } by {
     crossing_settles(nudge, corner, edge, zoom)
   }
-
-  prove winding(edges, spot) == nudge.winding(corner, edges)
 }
 
 // The rays are level, so a level line's four spots see the edges that aren't on it.
@@ -168,9 +165,8 @@ pub proof fn has_no_loose_end(edges: [Edge], edge: Edge) {
 
   line = Line.through(edge.to, edge.from)
   line_is_balanced(line, edges)
+
+  // This edge counts against a total of zero, so another has to count for it.
   prove line.departure(edge) == -1
   prove any next in edges { line.departure(next) > 0 }
-  prove every next in edges {
-    if line.has(next.to) { exact_twist(edge.from, edge.to, next.to) == 0 }
-  }
 }

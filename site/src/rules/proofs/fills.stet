@@ -44,6 +44,7 @@ proof fn seams_add_up(pieces: [Polygon], outline: [Point], point: Point, spot: S
     seams_add_up(pieces[..pieces.size - 1], outline, point, spot)
     prove seams(pieces, outline) == seams(pieces[..pieces.size - 1], outline) + sides_of(last)
   } else {
+    // Only the outline's own sides are left.
     sides_are_closed(outline, point)
     backward_negates(sides_of(outline), point, spot)
   }

@@ -46,7 +46,6 @@ pub proof fn moves_as_one(
   }
 
   prove breaks_none(goes_along, chain.hinges) and goes_along[0]
-  prove every piece in 0..after.size { goes_along[piece] == goes_along[chain.handles[piece]] }
   prove every piece in 0..after.size {
     every i in 0..shapes[piece].size {
       (moved[piece][i].x, moved[piece][i].y) == grid.landing(shapes[piece][i], way)

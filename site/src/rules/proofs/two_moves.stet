@@ -18,13 +18,6 @@ proof fn turns_add_up(
   if second > 0 { turns_add_up(grid, point, landed, shift, first, second - 1) }
 }
 
-proof fn full_turn_changes_nothing(grid: Grid, point: Point, steps: Int) {
-  require steps >= 0
-  claim grid.turned(point, steps + grid.steps) == grid.turned(point, steps)
-
-  if steps > 0 { full_turn_changes_nothing(grid, point, steps - 1) }
-}
-
 // If `both` turns as far as two moves do, it agrees with them at every point or at none.
 pub proof fn moves_combine(
   grid: Grid,
@@ -41,10 +34,7 @@ pub proof fn moves_combine(
 
   (a, b) = (first.turn.floor_mod(grid.steps), second.turn.floor_mod(grid.steps))
   prove both.turn.floor_mod(grid.steps)
-      == if a + b < grid.steps { a + b } else { a + b - grid.steps } by {
-    cases grid
-  }
+    == if a + b < grid.steps { a + b } else { a + b - grid.steps }
 
   turns_add_up(grid, point, landed, first.shift, a, b)
-  if a + b >= grid.steps { full_turn_changes_nothing(grid, point, a + b - grid.steps) }
 }

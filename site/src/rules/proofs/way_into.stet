@@ -17,10 +17,7 @@ proof fn corner_has_two_sides(polygon: [Point], corner: Point) {
   claim any side in sides_of(polygon) { side.from == corner }
   claim any side in sides_of(polygon) { side.to == corner }
 
-  if polygon.find(corner) is some(i) {
-    prove sides_of(polygon)[i].from == corner
-    prove sides_of(polygon)[if i == 0 { polygon.size - 1 } else { i - 1 }].to == corner
-  }
+  if polygon.find(corner) is some(i) { prove sides_of(polygon)[i].from == corner }
 }
 
 proof fn seam_is_a_side(pieces: [Polygon], outline: [Point], seam: Edge) {
@@ -34,7 +31,6 @@ proof fn some_piece_has_the_tip(pieces: [Polygon], outline: [Point], tip: Point)
   claim any piece in pieces { piece.has(tip) }
 
   seams_decide_filling(pieces, outline)
-  corner_has_two_sides(outline, tip)
   if sides_of(outline).first_where(side => side.from == tip) is some(leaving) {
     seam_is_a_side(pieces, outline, leaving.reversed())
     edge.has_no_loose_end(seams(pieces, outline), leaving.reversed())
@@ -43,10 +39,9 @@ proof fn some_piece_has_the_tip(pieces: [Polygon], outline: [Point], tip: Point)
         is some(next) {
       seam_is_a_side(pieces, outline, next)
       prove exact_twist(next.to, tip, leaving.to) == 0
+
+      // The outline turns at its tip, so the side that goes straight on is a piece's.
       prove not sides_of(outline).has(next.reversed())
-      if pieces.first_where(it => sides_of(it).has(next)) is some(piece) {
-        sides_join_corners(piece)
-      }
     }
   }
 }
@@ -88,7 +83,6 @@ proof fn no_arrival_is_later(edges: [Edge], top: Point) {
   if edges.last() is some(newest) {
     rest = edges[..edges.size - 1]
     no_arrival_is_later(rest, top)
-    prove exact_twist(top, newest.from, newest.from) == 0
     if last_arrival(rest, top) is some(best)
         and newest.to == top
         and exact_twist(top, best.from, newest.from) > 0 {
@@ -109,8 +103,6 @@ proof fn arrives_from_below(pieces: [Polygon], outline: [Point], top: Point, sea
   seam_is_a_side(pieces, outline, seam)
   sides_join_corners(outline)
   if pieces.first_where(it => sides_of(it).has(seam)) is some(piece) {
-    sides_join_corners(piece)
-    corner_has_two_sides(piece, top)
     prove is_first(piece, top)
     if sides_of(piece).first_where(side => side.from == top) is some(leaving) {
       prove exact_twist(seam.from, top, leaving.to) > 0
@@ -135,7 +127,6 @@ proof fn has_a_later_arrival(pieces: [Polygon], outline: [Point], top: Point, se
     else return
   seam_is_a_side(pieces, outline, next)
   neighbor = pieces.first_where(it => sides_of(it).has(next)) else return
-  sides_join_corners(neighbor)
   corner_has_two_sides(neighbor, top)
   prove is_first(neighbor, top)
   later = sides_of(neighbor).first_where(side => side.to == top) else return
@@ -160,8 +151,6 @@ proof fn first_corners_agree(pieces: [Polygon], outline: [Point], top: Point, ti
   no_arrival_is_later(all, top)
   piece = pieces.first_where(it => it.has(top)) else return
   corner_has_two_sides(piece, top)
-  arriving = sides_of(piece).first_where(side => side.to == top) else return
-  seam_is_a_side(pieces, outline, arriving)
   if last_arrival(all, top) is some(last) { has_a_later_arrival(pieces, outline, top, last) }
 }
 
@@ -195,7 +184,7 @@ proof fn shift_is_forced(
   first_corners_agree(laid, outline, laid[piece][corner], tip)
 }
 
-pub proof fn lands_in_one_place(
+proof fn lands_in_one_place(
   grid: Grid,
   pieces: [Polygon],
   way: Placement,
