@@ -22,32 +22,43 @@ It's written in Stet, whose pages are experimental, and has only been tried in C
 ## The rules that it keeps
 
 Between moves, every corner is at whole-number coordinates, so no rule depends on rounding. The
-proofs are about those positions, and about calls that don't overflow.
+proofs are about those positions. They cover calls that return, so it's only tested that nothing
+overflows, panics or runs for ever.
 
 | Rule | Proved | Only tested |
 |-|-|-|
-| A chain has one hinge fewer than it has pieces | A chain counts as whole exactly when that's so, and then it's connected. A hinge goes in exactly when it joins corners of two pieces that aren't yet joined | Taking one hinge out leaves the others |
+| A chain has one hinge fewer than it has pieces | A chain counts as whole exactly when that's so, and then it's connected. Every puzzle and answer is whole | That taking a hinge out never panics |
+| Hinges go where corners meet | The board lists just the hinges at a corner of two pieces that are in the first figure. One goes in exactly when it joins corners of two pieces that aren't yet joined | That the rings and menus offer them all. Telling that two pieces share a corner, and that a piece has left the first figure, which the code and its claims share |
+| A move changes only what it should | No move changes a piece. Pinning or unpinning leaves the other hinges, and no other move changes any | Undo, Start over and Answer, which replace the board |
 | Pinned corners never separate | They're at the same point on every board and in every solution | They stay together in what's drawn during a drag or a loop, which uses floats |
-| Pieces are never mirrored | No way of laying a piece mirrors or stretches it | Nor does drawing it at any angle |
-| An answer fills both outlines without overlap | Every puzzle and answer has to pass a check. If it does, as many pieces wind round each whole-number point as the outline does. There are 100 such points along a cell's side | The pieces and figures are simple clockwise polygons, so that this means one piece inside and none outside. Listing a laid piece's corners and sides, which the check and its claim share |
-| Any hinges that do so are accepted | | The check never looks at the puzzle's own hinges. All four ways to hinge Dudeney's pieces pass it, and its test of filling agrees with counting cells |
+| Pieces are never mirrored | Wherever a chain is laid, each piece's corners are as far apart as they were, and run the same way round | The same of what's drawn, at any angle |
+| An answer fills both outlines without overlap | In every puzzle and answer, as many pieces wind round each point as the outline does. That's every point whose coordinates are fractions, so no gap is too thin to count. An answer has the player's own chain and angles, and the puzzle's figures | The pieces and figures are simple clockwise polygons, so that this means one piece inside and none outside |
+| Any hinges that do so are accepted | The board gives an answer for any whole chain of the puzzle's pieces whose angles let it fill the second outline. That supposes that each shape, as it lies there, turns clockwise at its top corner | That the shapes do, however they're turned. That the controls can reach those angles, and that the page then says so |
+| A hint is true | It says that hinges can work only if it has an answer that uses them | That it says they can't only when that's so. The search is compared with trying every turn for four pieces, and given hinges that work for each size. The clues that follow |
 | The two figures differ | | No two that can be paired are alike, even turned or in a mirror |
 
-Everything else is only tested: that the search finds a puzzle, the hints, the count of pieces that
-fit, the shelf, and all of the controls and drawings.
+No proof covers the page's vars. The page tests check after each event that the board and the hints
+belong to the open puzzle, and that no closed chain has gone unnoticed. They also play a puzzle of
+each size on each grid to the end, and find it on the shelf after a reload.
+
+Everything else is only tested: that the search finds a puzzle, the count of pieces that fit, the
+shelf, and all of the controls and drawings. What the search finds and what the shelf loads are
+checked at run time, by the same proved check as the player's answer.
 
 A piece that's let go clicks to a quarter turn, or to a sixth on the triangular grid, so a chain can
-only be closed at those angles. There are only a few dozen pairs of figures for three pieces, so
-those come round again soonest.
+only be closed at those angles, and the proofs speak of no others. There are only a few dozen pairs
+of figures for three pieces, so those come round again soonest.
 
 ## The code
 
-- site/src/rules has the exact geometry, the chain, the search for puzzles, and all the claims.
+- site/src/rules has the exact geometry, the chain, the search for puzzles, and the proved claims.
+  The longer proofs are in its proofs folder.
 - site/src/motion has the floats: dragging, springs and a solution's film.
 - site/src has the state (game, hand, camera, collection, playback) and the views.
 
 A puzzle's address is its seed, so a change to the figures or the search changes what old links open,
-and the puzzles that the page tests play.
+and the puzzles that the tests play. site/src/rules/samples.tests lists one of each size and grid,
+and fails if they stop covering them all.
 
 The page uses Stet's look, icons, dialog, menus, toasts, tooltips, shortcuts and extra/undo. It
 leaves out extra/zoomable, since a drag has to move the chain and the mat frames itself, and tabs,
