@@ -34,7 +34,7 @@ overflows, panics or runs for ever.
 | Pieces are never mirrored | Wherever a chain is laid, each piece's corners are as far apart as they were, and run the same way round | The same of what's drawn, at any angle |
 | An answer fills both outlines without overlap | In every puzzle and answer, as many pieces wind round each point as the outline does. That's every point whose coordinates are fractions, so no gap is too thin to count. An answer has the player's own chain and angles, and the puzzle's figures | The pieces and figures are simple clockwise polygons, so that this means one piece inside and none outside |
 | Any hinges that do so are accepted | The board gives an answer for any whole chain of the puzzle's pieces whose angles let it fill the second outline. That supposes that each shape, as it lies there, turns clockwise at its top corner | That the shapes do, however they're turned. That the controls can reach those angles, and that the page then says so |
-| A hint is true | It says that hinges can work only if it has an answer that uses them | That it says they can't only when that's so. The search is compared with trying every turn for four pieces, and given hinges that work for each size. The clues that follow |
+| A hint is true | It says that hinges can work only if it has an answer that uses them | That it says they can't only when that's so. The search is compared with trying every turn for four pieces, and given hinges that work for each size. The clues that follow, and their wording |
 | The two figures differ | | No two that can be paired are alike, even turned or in a mirror |
 
 No proof covers the page's vars. The page tests check after each event that the board and the hints

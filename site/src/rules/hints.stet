@@ -34,6 +34,8 @@ pub fn Guide.follow(edit self, chain: Chain) -> Verdict {
 }
 
 pub fn Guide.hint(edit self, chain: Chain) -> Hint {
+  claim if result.verdict == :can_close { @solution.chain == chain }
+
   verdict = @follow(chain)
   if @pieces_shown == chain.pieces.size { return Hint { verdict, clue: @hinge_clue(chain) } }
   @pieces_shown += 1
