@@ -1,6 +1,6 @@
 import json
 import test_tabs { css, open_tab, wait }
-import ./playing { corners, pinned_heart, swing_into_fish }
+import ./playing { corners, pinned_heart, solve, swing_into_fish }
 import ./rules/keepsake { Keepsake }
 import ./rules/puzzles { Code }
 
@@ -23,6 +23,18 @@ test "the same answer is kept once, though two tabs find it" {
   swing_into_fish(first)
   swing_into_fish(second)
   expect first.is_visible("1 solution") and second.is_visible("1 solution")
+}
+
+test "hinges that close in two ways leave both solutions on the shelf" {
+  set_time_limit(120s)
+  puzzle = Code.fresh(3, 10).build()
+  tab = open_tab("/?puzzle=3-10")
+  for turns in [[0, 3, 4], [0, 5, 0]] {
+    solve(tab, puzzle.rehinged(puzzle.chain, turns) else panic("those turns don't close it"))
+    tab.click("Try it again")
+  }
+
+  expect tab.is_visible("2 solutions")
 }
 
 test "someone who comes back gets a fresh puzzle, and can play an old one again" {
