@@ -33,7 +33,16 @@ pub fn Keepsake.new(code: Code, solution: Dissection) -> Keepsake {
   }
 }
 
+// One answer takes another's place on the shelf only if this is true.
 pub fn Keepsake.is_same_answer(self, other: Keepsake) -> Bool {
+  // They differ in nothing but which way up the whole chain lies.
+  claim result
+    == (Keepsake { ..self, turns: other.turns } == other
+      and @turns.size == other.turns.size
+      and every piece, turn in @turns {
+        @grid.is_same_turn(turn - @turns[0], other.turns[piece] - other.turns[0])
+      })
+
   @code == other.code and @hinges == other.hinges
 }
 
