@@ -64,6 +64,13 @@ pub spec fn Grid.is_same_turn(self, turn: Int, other: Int) -> Bool {
   turn.floor_mod(@steps) == other.floor_mod(@steps)
 }
 
+// How many steps clockwise lead from one turn to another. It can't overflow, whatever they are.
+pub fn Grid.steps_between(self, from: Int, to: Int) -> Int {
+  claim result == (to - from).floor_mod(@steps)
+
+  (to.floor_mod(@steps) - from.floor_mod(@steps)).floor_mod(@steps)
+}
+
 pub fn Grid.place(self, point: Point, placement: Placement) -> Point {
   claim (result.x, result.y) == @landing(point, placement)
 

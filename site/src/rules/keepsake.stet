@@ -43,7 +43,12 @@ pub fn Keepsake.is_same_answer(self, other: Keepsake) -> Bool {
         @grid.is_same_turn(turn - @turns[0], other.turns[piece] - other.turns[0])
       })
 
-  @code == other.code and @hinges == other.hinges
+  @upright() == other.upright()
+}
+
+// The same answer, turned as a whole so that its first piece has no turn.
+fn Keepsake.upright(self) -> Keepsake {
+  Keepsake { ..self, turns: @turns.map(turn => @grid.steps_between(@turns[0], turn)) }
 }
 
 // What's saved may have been damaged, so it has to pass the same test as a new answer.

@@ -22,6 +22,14 @@ test "an answer is the same whatever order it was pinned in, but not in another 
   expect not Keepsake(:classic, solution).is_same_answer(Keepsake(:fresh(4, 0), again))
 }
 
+test "an answer is the same any way up, and a damaged one is just another answer" {
+  good = Keepsake(:classic, Code.classic.build())
+  spin = each(-5..5)
+  expect good.is_same_answer(Keepsake { ..good, turns: good.turns.map(turn => turn + spin) })
+  expect not good.is_same_answer(Keepsake { ..good, turns: [] })
+  expect not good.is_same_answer(Keepsake { ..good, turns: [-1, 2, 2, Int.max_value()] })
+}
+
 test "a saved solution that breaks a rule isn't restored" {
   good = Keepsake(:classic, Code.classic.build())
   fourth_hinge = Hinge { first: 1, second: 3, at: Point { x: 115, y: 392 } }
