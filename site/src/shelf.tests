@@ -72,3 +72,14 @@ test "a damaged solution is left off the shelf" {
   tab.store(:local, "solutions", "[{damaged},{good}]")
   expect tab.is_visible("1 solution")
 }
+
+test "a solution that can't be read at all doesn't take the others with it" {
+  tab = pinned_heart()
+  good = json.encode(Keepsake(:classic, Code.classic.build()))
+  unreadable = good.replace(`"first":0`, `"first":9`)
+  tab.store(:local, "solutions", "[{unreadable},{good}]")
+  expect tab.is_visible("1 solution")
+  swing_into_fish(tab)
+  tab.reload()
+  expect tab.texts(css(".shelf strong")) == ["heart to fish", "triangle to square"]
+}
