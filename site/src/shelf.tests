@@ -83,3 +83,18 @@ test "a solution that can't be read at all doesn't take the others with it" {
   tab.reload()
   expect tab.texts(css(".shelf strong")) == ["heart to fish", "triangle to square"]
 }
+
+test "whatever becomes of any field of one solution, its neighbors stay on the shelf" {
+  set_time_limit(120s)
+  tab = open_tab("/")
+  heart = json.encode(Keepsake(:fresh(3, 34), Code.fresh(3, 34).build()))
+  classic = json.encode(Keepsake(:classic, Code.classic.build()))
+  fields = Set.of(classic.split_text(`":`).list().filter_map(before => before.cut_last('"').1))
+  for field in fields {
+    for junk in ["null", "-1", "1e99", `"hexagonal"`, "[]", "[[]]", "\{}"] {
+      damaged = classic.replace("\"{field}\":", "\"{field}\":{junk},\"was\":")
+      tab.store(:local, "solutions", "[{heart},{damaged},{junk},{heart}]")
+      expect tab.count("Play heart to fish again") == 2
+    }
+  }
+}
