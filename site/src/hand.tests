@@ -127,3 +127,15 @@ test "a hinge holds at once, though its piece is still flying home" {
     wait(20ms)
   }
 }
+
+test "a piece whose tip sticks out of Dudeney's square isn't counted as in it" {
+  tab = open_tab("/?puzzle=classic")
+  for key in ["shift+enter", "up"] { tab.press_in("The green piece", key) }
+  for _ in 0..7 { tab.press("right") }
+  tab.press("down")
+  wait(1s)
+
+  // The square's side passes through (892, 336).
+  expect corners(tab, ".mat .piece.green") == [(892, 385), (780, 257), (892, 159)]
+  expect tab.has_text(role(:status), "0 of 4 in the square.")
+}
