@@ -22,6 +22,16 @@ pub fn Edge.crossing(self, point: Point) -> Int {
   0
 }
 
+// Whether each passes right through the other. Edges that only touch don't.
+pub fn Edge.cuts_across(self, other: Edge) -> Bool {
+  @parts_ends_of(other) and other.parts_ends_of(self)
+}
+
+fn Edge.parts_ends_of(self, other: Edge) -> Bool {
+  (start, end) = (twist(@from, @to, other.from), twist(@from, @to, other.to))
+  start < 0 < end or end < 0 < start
+}
+
 // Joins edges that follow each other along a line, and says if they all shrink to nothing.
 pub fn cancel_out(edges: [Edge]) -> Bool {
   claim if result { enclose_nothing(edges) }
