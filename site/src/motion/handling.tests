@@ -47,6 +47,16 @@ test "a dropped chain clicks to the nearest steps and cells" {
   expect wanted[0].shift == Point { x: 100, y: -100 } and wanted.map(it => it.turn) == [0, 0, 3]
 }
 
+test "on the triangular grid too, a dropped chain clicks to the nearest place" {
+  puzzle = Code.fresh(7, 5).build()
+  (rig, board) = (Rig(puzzle.chain), Board(puzzle.chain, puzzle.second.outline))
+  var pose = rig.pose(board.placements)
+
+  // Home is 55 away, and the two places in the row above are 59 away.
+  slide(rig, edit pose, 0, Vector { y: -55.0 })
+  expect settle(rig, pose, 0, board)[0] == Placement {}
+}
+
 test "a piece that's off the grid is drawn into its corner of the outline" {
   classic = Code.classic.build()
   rig = Rig(classic.chain)
