@@ -17,7 +17,10 @@ fn salvage(text: Str) -> List<Keepsake>? {
   shelf = json.parse(text) catch _ { return none }
   items = shelf.root().items() catch _ { return none }
   var keepsakes = List<Keepsake>()
-  for item in items { keepsakes.push(item.decode<Keepsake>() catch _ { continue }) }
+  for item in items {
+    keepsakes.push(item.decode<Keepsake>() catch _ { continue })
+  }
+
   keepsakes
 }
 

@@ -20,7 +20,15 @@ pub fn drawn(grid: Grid, points: [Point]) -> List<Vector> {
 pub fn Vector.on_grid(self, grid: Grid, spacing: Int) -> Point {
   y = if grid == :square { @y } else { @y / row_height }
   x = if grid == :square { @x } else { @x - y / 2.0 }
-  Point { x: rounded(x / F64(spacing)) * spacing, y: rounded(y / F64(spacing)) * spacing }
+  (column, row) = (rounded(x / F64(spacing)), rounded(y / F64(spacing)))
+
+  // Where the axes slant, rounding each by itself can be a step out.
+  nearby = [(0, 0), (1, 0), (0, 1), (-1, 0), (0, -1)].map(((across, down)) => Point {
+    x: (column + across) * spacing,
+    y: (row + down) * spacing,
+  })
+
+  nearby.min_by(point => (Vector.of(grid, point) - self).length()) else panic("there are five")
 }
 
 pub fn Vector.length(self) -> F64 { @x.hypot(@y) }
