@@ -1,4 +1,4 @@
-import test_tabs { css, open_tab, role }
+import test_tabs { css, open_tab, role, wait }
 import ./drawing { paint }
 import ./playing { corners }
 import ./rules/puzzles { Code }
@@ -88,4 +88,13 @@ test "any two pieces can be pinned and unpinned at any corner that they share" {
       }
     }
   }
+}
+
+test "on a phone, a tap inside one of Dudeney's two close rings pins that one" {
+  tab = open_tab("/?puzzle=classic")
+  tab.resize(390, 800)
+  wait(2s)
+  tab.finger_down(css(".mat"), 236.0, 286.0)
+  tab.finger_up()
+  expect corners(tab, ".mat .leaf")[1] == (243, 280)
 }
