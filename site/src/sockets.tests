@@ -2,6 +2,7 @@ import test_tabs { css, open_tab, role, wait }
 import ./drawing { paint }
 import ./playing { corners }
 import ./rules/puzzles { Code }
+import ./rules/samples { every_kind }
 
 with test_tabs
 
@@ -97,4 +98,26 @@ test "on a phone, a tap inside one of Dudeney's two close rings pins that one" {
   tab.finger_down(css(".mat"), 236.0, 286.0)
   tab.finger_up()
   expect corners(tab, ".mat .leaf")[1] == (243, 280)
+}
+
+test "no ring takes presses that are nearer to another, in any kind of puzzle" {
+  set_time_limit(120s)
+  tab = open_tab("/")
+  tab.set_frame_rate(4)
+  for code in every_kind {
+    tab.visit("/?puzzle={code.text()}")
+    for (width, height) in [(390, 800), (1280, 800)] {
+      tab.resize(width, height)
+      reaches = tab.bounding_boxes(css(".reach"))
+      for i, a in reaches {
+        for b in reaches[..i] {
+          (across, down) =
+            (a.x - b.x + (a.width - b.width) / 2.0, a.y - b.y + (a.height - b.height) / 2.0)
+
+          // Boxes are measured to a fraction of a pixel.
+          expect max(a.width, b.width) <= across.hypot(down) + 0.1
+        }
+      }
+    }
+  }
 }
