@@ -170,6 +170,6 @@ main { max-width: 78rem; margin: 0 auto; padding: 0 1.5rem 3rem }
   .tray i { width: 0.65rem }
   .aids { grid-area: 1 / 2 / 3 }
   .aids .word { position: absolute; clip-path: inset(50%); width: 1px; overflow: hidden }
-  .socket .reach { r: 35px }
+  .socket .reach { r: min(35px, var(--room)) }
   .caption { font-size: 38px }
 }

@@ -4,7 +4,7 @@ import ./drawing { paint, pair_name, points_text, view_box }
 import ./game
 import ./motion/vector { Bounds, Vector, drawn }
 import ./rules/chain { Hinge }
-import ./rules/grid { Point }
+import ./rules/grid { Point, cell_side }
 
 live sockets = game.board.reachable_hinges()
   .sorted_by(hinge => (hinge.at.y, hinge.at.x))
@@ -29,10 +29,19 @@ fn describe(hinge: Hinge) -> Text {
   "{verb} {pair_name(hinge)}"
 }
 
+// A ring takes presses from a little way round it, but only up to halfway to the next ring.
+fn room_round(at: Point) -> F64 {
+  gaps = @sockets.keys()
+    .filter(other => other != at)
+    .map(other => Vector.of(game.board.chain.grid, other.minus(at)).length())
+  (gaps.min() else F64(cell_side)) / 2.0
+}
+
 pub view Sockets() {
   for i, at in @sockets.keys() key "{at.x} {at.y}" {
     hinges = @sockets.get(at) else continue
     place = Vector.of(game.board.chain.grid, at)
+    room = room_round(at)
     purpose = if hinges is [only] { describe(only) } else { "Choose pieces to pin" }
     <g
       id="socket-{at.x}-{at.y}"
@@ -46,7 +55,7 @@ pub view Sockets() {
       on.keydown.enter.prevent={press(at)}
       on.keydown.space.prevent={press(at)}
     >
-      <circle class="reach" cx={place.x} cy={place.y} r="28"/>
+      <circle class="reach" cx={place.x} cy={place.y} r={min(28.0, room)} style.--room="{room}px"/>
       <circle class="ring" cx={place.x} cy={place.y} r="11"/>
     </g>
   }
