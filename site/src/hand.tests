@@ -75,6 +75,16 @@ test "a second finger is ignored, and an interrupted touch puts the piece back" 
   expect corners(tab, blue) == blue_at_home
 }
 
+test "a drag goes on when some other touch is canceled, as a resting palm's is" {
+  tab = open_tab("/")
+  tab.finger_down(css(".mat"), -200.0, 350.0)
+  tab.finger_move(css(".mat"), 0.0, 350.0)
+  tab.fire_event("The red piece", "pointercancel")
+  tab.finger_up()
+  wait(1s)
+  expect corners(tab, blue) == [(100, 300), (0, 400), (-100, 300)]
+}
+
 test "the view widens to show a piece that the arrow keys have moved out of it" {
   tab = open_tab("/")
   expect tab.attribute(css(".mat"), "viewBox") == "-490 -90 1280 580"
