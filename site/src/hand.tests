@@ -75,11 +75,17 @@ test "a second finger is ignored, and an interrupted touch puts the piece back" 
   expect corners(tab, blue) == blue_at_home
 }
 
-test "a drag goes on when some other touch is canceled, as a resting palm's is" {
+test "a drag goes on whatever another touch does, such as a palm that's canceled" {
+  set_time_limit(120s)
   tab = open_tab("/")
   tab.finger_down(css(".mat"), -200.0, 350.0)
   tab.finger_move(css(".mat"), 0.0, 350.0)
-  tab.fire_event("The red piece", "pointercancel")
+  for piece in ["The red piece", "The blue piece"] {
+    for event in ["pointerdown", "pointermove", "pointerup", "pointercancel"] {
+      tab.fire_event(piece, event)
+    }
+  }
+
   tab.finger_up()
   wait(1s)
   expect corners(tab, blue) == [(100, 300), (0, 400), (-100, 300)]
