@@ -46,6 +46,11 @@ pub fn release(pointer_id: Int, is_backward: Bool) {
   }
 }
 
+// The browser has taken this pointer away, which may be a palm and not the one that's dragging.
+pub fn lose(pointer_id: Int) {
+  if @drag?.pointer_id == pointer_id { cancel() }
+}
+
 // The chain springs back to where it was.
 pub fn cancel() { @drag = none }
 

@@ -49,7 +49,7 @@ view Piece(piece: Int, points: Str) {
     on.pointerdown={if event.button == 0 { hand.grab(piece, event.id, camera.point_of(event)) }}
     on.pointermove={if hand.held == piece { hand.move(event.id, camera.point_of(event)) }}
     on.pointerup={hand.release(event.id, event.shift)}
-    on.pointercancel={hand.cancel()}
+    on.pointercancel={hand.lose(event.id)}
   />
 }
 
