@@ -37,3 +37,15 @@ test "a broken link says so, and opens the first puzzle" {
   expect tab.is_visible("That link has no puzzle, so here's another.")
   expect tab.address() == "/?puzzle=3-34"
 }
+
+test "hinges are still there after a reload, and after a slip onto another puzzle" {
+  tab = pinned_heart()
+  if each(true, false) {
+    tab.reload()
+  } else {
+    tab.click("Classic")
+    tab.back()
+  }
+
+  expect tab.is_visible("2 of 2 hinges")
+}
