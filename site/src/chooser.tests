@@ -1,4 +1,5 @@
-import test_tabs { css, open_tab }
+import test_tabs { BrowserTab, css, open_tab, wait }
+import ./drawing { paint }
 import ./playing { corners, pinned_heart, swing_into_fish }
 
 with test_tabs
@@ -48,4 +49,51 @@ test "hinges are still there after a reload, and after a slip onto another puzzl
   }
 
   expect tab.is_visible("2 of 2 hinges")
+}
+
+type Return = reload | back | link
+
+// Every piece, hinge and trace on the mat, once it has come to rest.
+fn work_on_mat(tab: BrowserTab) -> List<List<(Int, Int)>> {
+  wait(3s)
+  colors = List.filled_by(tab.count(css(".mat .piece")), piece => paint(piece).name)
+  hinges = List.filled_by(
+    tab.count(css(".mat .hinge")),
+    i => ".mat .hinge:nth-child({i + 1} of .hinge) .leaf",
+  )
+  traces = colors.map(color => ".trace.{color}").filter(trace => tab.count(css(trace)) > 0)
+  (colors.map(color => ".mat .piece.{color}") + hinges + traces).map(shape => corners(tab, shape))
+}
+
+test "after any kind of move, the mat is as it was left, however the player comes back to it" {
+  set_time_limit(240s)
+  tab = open_tab("/")
+  tab.set_frame_rate(10)
+
+  // With no hinges, this leaves just the red piece in the fish.
+  swing_into_fish(tab)
+  moves = [
+    "Back to pinning",
+    "Pin red and blue at corner 6",
+    "Turn blue right",
+    "Undo",
+    "Unpin red and blue at corner 6",
+    "Start over",
+  ]
+  for move in moves[..each(0..=moves.size)] { tab.click(move) }
+  work = work_on_mat(tab)
+  match each(Return.reload, Return.back, Return.link) {
+    :reload => tab.reload()
+    :back => {
+      tab.click("Classic")
+      tab.back()
+    }
+    :link => {
+      tab.visit("/?puzzle=classic")
+      tab.click("Turn red left")
+      tab.visit("/?puzzle=3-34")
+    }
+  }
+
+  expect work_on_mat(tab) == work
 }
