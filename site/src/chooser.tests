@@ -65,24 +65,8 @@ fn work_on_mat(tab: BrowserTab) -> List<List<(Int, Int)>> {
   (colors.map(color => ".mat .piece.{color}") + hinges + traces).map(shape => corners(tab, shape))
 }
 
-test "after any kind of move, the mat is as it was left, however the player comes back to it" {
-  set_time_limit(240s)
-  tab = open_tab("/")
-  tab.set_frame_rate(10)
-
-  // With no hinges, this leaves just the red piece in the fish.
-  swing_into_fish(tab)
-  moves = [
-    "Back to pinning",
-    "Pin red and blue at corner 6",
-    "Turn blue right",
-    "Undo",
-    "Unpin red and blue at corner 6",
-    "Start over",
-  ]
-  for move in moves[..each(0..=moves.size)] { tab.click(move) }
-  work = work_on_mat(tab)
-  match each(Return.reload, Return.back, Return.link) {
+fn leave_and_return(tab: BrowserTab, way: Return) {
+  match way {
     :reload => tab.reload()
     :back => {
       tab.click("Classic")
@@ -94,6 +78,56 @@ test "after any kind of move, the mat is as it was left, however the player come
       tab.visit("/?puzzle=3-34")
     }
   }
+}
 
-  expect work_on_mat(tab) == work
+test "after any kind of move, the mat is as it was left, however the player comes back to it" {
+  set_time_limit(240s)
+  way = each(Return.reload, Return.back, Return.link)
+  tab = open_tab("/")
+  tab.set_frame_rate(10)
+
+  // With no hinges, this leaves just the red piece in the fish.
+  swing_into_fish(tab)
+  rounds: List<List<Text>> = [
+    [],
+    ["Back to pinning"],
+    ["Pin red and blue at corner 6"],
+    ["Turn red right", "Undo"],
+    ["Unpin red and blue at corner 6"],
+    ["Turn red right"],
+    ["Start over"],
+  ]
+  for moves in rounds {
+    for move in moves { tab.click(move) }
+    work = work_on_mat(tab)
+    leave_and_return(tab, way)
+    expect work_on_mat(tab) == work
+  }
+}
+
+test "a piece that was left in the outline is still in it, though the window has changed shape" {
+  tab = open_tab("/")
+  swing_into_fish(tab)
+  tab.click("Classic")
+  tab.resize(390, 800)
+  if each(true, false) { tab.back() } else { tab.visit("/?puzzle=3-34") }
+  expect corners(tab, ".second-figure")[0] == (-500, 600)
+  expect tab.has_text(css(".bench [role=status]"), "1 of 3 in the fish.")
+}
+
+test "a solved puzzle opens empty, and each tab keeps its own work" {
+  (first, second) = (pinned_heart(), pinned_heart())
+  swing_into_fish(first)
+  first.reload()
+  second.reload()
+  expect first.is_visible("0 of 2 hinges") and second.is_visible("2 of 2 hinges")
+}
+
+test "a puzzle can be played when its draft can't be read or saved" {
+  tab = open_tab("/")
+  tab.store(:session, "draft/3-34", "[")
+  tab.reload()
+  tab.set_storage_full(true)
+  tab.click("Pin red and yellow at corner 1")
+  expect tab.is_visible("1 of 2 hinges")
 }

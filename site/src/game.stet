@@ -2,6 +2,7 @@
 import router
 import extra/undo
 import ./collection
+import ./drafts
 import ./motion/rig { Rig }
 import ./motion/scene { placed_outline, scene_bounds }
 import ./playback
@@ -24,7 +25,7 @@ pub type Remark = refused(Hinge) | hint(Hint)
 var is_tall = is_window_tall()
 pub var code = code_in_address() else opening_code()
 pub var puzzle = @code.build()
-pub var board = empty_board()
+pub var board = board_as_left()
 var history = undo.History<Board>.new()
 pub var ending: Ending? = none
 var guide = Guide(@puzzle)
@@ -63,6 +64,11 @@ fn empty_board() -> Board {
   Board(Chain(@puzzle.chain.grid, @puzzle.chain.pieces), placed_outline(@puzzle, @is_tall))
 }
 
+// The window may have changed shape since the player left it.
+fn board_as_left() -> Board {
+  with_outline_placed(drafts.find(@code, @puzzle) else return empty_board())
+}
+
 fn is_window_tall() -> Bool {
   (width, height) = Window.size()
   height > width
@@ -72,12 +78,13 @@ task follow_window {
   loop {
     await Window.wait_for(["resize"])
     @is_tall = is_window_tall()
-    place_outline()
+    @board = with_outline_placed(@board)
   }
 }
 
-fn place_outline() {
-  @board.move_outline(placed_outline(@puzzle, @is_tall)[0].minus(@board.outline[0]))
+fn with_outline_placed(take unplaced: Board) -> Board {
+  unplaced.move_outline(placed_outline(@puzzle, @is_tall)[0].minus(unplaced.outline[0]))
+  unplaced
 }
 
 pub fn toggle(hinge: Hinge) {
@@ -110,23 +117,33 @@ fn make_move(take next: Board) {
   if @board.answer(@puzzle) is some(solution) {
     @ending = Ending { solution, since: playback.seconds }
     collection.keep(@code, solution)
+    drafts.forget(@code)
+  } else {
+    drafts.keep(@code, @puzzle, @board)
   }
 }
 
 pub fn take_back() {
   @remark = none
-  if @can_take_back { @history.undo(edit @board) }
-  place_outline()
+  if not @can_take_back { return }
+  @history.undo(edit @board)
+  @board = with_outline_placed(@board)
+  drafts.keep(@code, @puzzle, @board)
 }
 
 pub fn open(new_code: Code, take new_puzzle: Dissection) {
   @code = new_code
   @puzzle = new_puzzle
-  start_over()
+  begin(board_as_left())
 }
 
 pub fn start_over() {
-  @board = empty_board()
+  drafts.forget(@code)
+  begin(empty_board())
+}
+
+fn begin(take opening: Board) {
+  @board = opening
   @history.clear()
   @guide = Guide(@puzzle)
   @ending = none

@@ -1,4 +1,5 @@
 // The player's chain, where it lies between moves, and the outline that it has to fill.
+import json { Json }
 import ./chain { Chain, Hinge, joins_corners }
 import ./dissection { Dissection, closes_into }
 import ./grid { Placement, Point }
@@ -8,13 +9,14 @@ import ./room { Room }
 
 // A drawing of one piece in the outline.
 pub data Mark { key piece: Int, corners: Polygon }
+pub Mark is Json
 
 pub type Board {
   pub readonly chain: Chain,
   pub readonly placements: List<Placement>,
   pub readonly outline: Polygon,
   // Where the pieces fitted before they were last brought home.
-  pub readonly traces: List<Mark> = [],
+  pub readonly traces: List<Mark>,
 }
   claim @chain.holds(@placements)
 
@@ -26,12 +28,12 @@ pub type Board {
   claim every method except [move_outline] { @outline == old @outline }
 
 // The pieces start at home, which is in the first figure.
-pub fn Board.new(take chain: Chain, take outline: Polygon) -> Board {
-  claim result.chain == old chain and result.outline == old outline
+pub fn Board.new(take chain: Chain, take outline: Polygon, take traces: List<Mark> = []) -> Board {
+  claim result.chain == old chain and result.outline == old outline and result.traces == old traces
   claim every placement in result.placements { placement == Placement {} }
 
   placements = chain.hang(chain.pieces.map(_ => Placement {}))
-  Board { chain, placements, outline }
+  Board { chain, placements, outline, traces }
 }
 
 pub fn Board.is_home(self, piece: Int) -> Bool {

@@ -47,6 +47,7 @@ fn Grid.rotate(self, point: Point, turn: Int) -> Point {
 
 // A piece is turned by some steps and then slid. There's no way to write a reflection.
 pub data Placement { turn: Int = 0, shift: Point = Point {} }
+pub Placement is Json
 
 // Where a point lands, in numbers that can't overflow.
 pub spec fn Grid.landing(self, point: Point, placement: Placement) -> (Int, Int) {
