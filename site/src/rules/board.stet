@@ -38,6 +38,9 @@ pub fn Board.new(take chain: Chain, take outline: Polygon, take traces: List<Mar
 
 pub fn Board.is_home(self, piece: Int) -> Bool {
   claim if @placements[piece] == Placement {} { result }
+  claim if result {
+    @chain.grid.lays(@chain.pieces[piece], @placements[piece], @chain.pieces[piece])
+  }
 
   @placements[piece].shift == Point {} and @placements[piece].turn % @chain.grid.steps == 0
 }

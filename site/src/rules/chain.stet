@@ -65,7 +65,19 @@ pub fn Chain.new(grid: Grid, take pieces: List<Polygon>) -> Chain {
   Chain { grid, pieces, hinges: [], handles, wings: [] }
 }
 
-pub fn Chain.are_joined(self, piece: Int, other: Int) -> Bool { @handles[piece] == @handles[other] }
+pub fn Chain.are_joined(self, piece: Int, other: Int) -> Bool {
+  // They're joined just when neither can be lifted away from the other without breaking a hinge.
+  claim result == every lifted: List<Bool> {
+    if lifted.size == @pieces.size and breaks_none(lifted, @hinges) {
+      lifted[piece] == lifted[other]
+    }
+  } by {
+    spec group = @handles.map(handle => handle == @handles[piece])
+    prove group.size == @pieces.size and breaks_none(group, @hinges)
+  }
+
+  @handles[piece] == @handles[other]
+}
 
 pub fn Chain.is_whole(self) -> Bool {
   claim result == (@hinges.size == @pieces.size - 1)

@@ -16,7 +16,11 @@ pub type Guide { pub readonly solution: Dissection, pub readonly pieces_shown: I
     @solution.first == old @solution.first and @solution.second == old @solution.second
   }
 
-pub fn Guide.new(take puzzle: Dissection) -> Guide { Guide { solution: puzzle } }
+pub fn Guide.new(take puzzle: Dissection) -> Guide {
+  claim result.solution == old puzzle
+
+  Guide { solution: puzzle }
+}
 
 // Switches to the player's own answer, if their hinges can work.
 pub fn Guide.follow(edit self, chain: Chain) -> Verdict {
