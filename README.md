@@ -10,7 +10,8 @@ of another, such as a fish. Pin the pieces into one chain, and swing it from one
 
 Puzzles have three to seven pieces. The page cuts each one when you ask, by searching for a chain
 between two of its 77 figures, and the address names it so that you can share it. "Classic" is
-Dudeney's triangle and square. A hint says whether your own hinges can work. Press `?` for the keys.
+Dudeney's triangle and square. Once your chain is whole, a hint says whether its hinges can work.
+Press `?` for the keys.
 
 It's written in Stet, whose pages are experimental, and has only been tried in Chromium.
 
@@ -18,6 +19,31 @@ It's written in Stet, whose pages are experimental, and has only been tried in C
     stet prove          # proves the claims
     stet test           # runs the tests, some of them in Chromium
     stet release        # writes the site to site/dist
+
+## Open questions for the owner
+
+- **Should hints follow a chain that isn't whole yet?** Until it is, they lead to one answer, and
+  may say to take out a hinge that another answer uses. That can happen in about one puzzle in six,
+  such as 3-0. They could search for an answer with the player's hinges, but then the places that
+  they've already shown would move more often.
+- **Should more unfinished work be kept?** Closing the tab drops it, and Start over can't be undone.
+  It could be kept between visits, and Start over could be a step of Undo.
+- **May a corner be pinned to the middle of another piece's side?** "Corners where pieces meet" is
+  read as a corner of both. Allowing it would add rings, and answers.
+- **Must old links keep their puzzles?** An address is a seed, so a change to the figures or the
+  search changes what links and the shelf's buttons open. It could carry a version.
+- **Are there enough small puzzles?** Three pieces give about two dozen pairs of figures, so those
+  soon come round again. More would take more figures.
+
+## What's kept
+
+The shelf lasts between visits. It has each solution once, and the same hinges closed in another
+way are another solution. One that's damaged is left off, and the rest stay.
+
+Each tab keeps its unfinished boards: the hinges, the pieces' places and their traces. They come
+back after a reload or a visit to another puzzle, though Undo and the hints start afresh. Solving a
+puzzle or starting over drops its board, and looking at the answer doesn't. If the browser refuses
+to save a board, the game goes on and doesn't say so.
 
 ## The rules that it keeps
 
@@ -28,36 +54,36 @@ overflows, panics or runs for ever.
 | Rule | Proved | Only tested |
 |-|-|-|
 | A chain has one hinge fewer than it has pieces | A chain counts as whole exactly when that's so, and then it's connected. Every puzzle and answer is whole | That taking a hinge out never panics |
-| Hinges go where corners meet | The board lists just the hinges at a corner of two pieces that are in the first figure. One goes in exactly when it joins corners of two pieces that aren't yet joined | That the rings and menus offer them all. Telling that two pieces share a corner, and that a piece has left the first figure, which the code and its claims share |
+| Hinges go where corners meet | The board lists just the hinges at a corner of two pieces that are in the first figure. One goes in exactly when it joins corners of two pieces that no hinges link yet | That the rings and menus offer them all. Telling that two pieces share a corner, which the code and its claims share. That a piece counts as back in the first figure after a full turn |
 | A move changes only what it should | No move changes a piece. Pinning or unpinning leaves the other hinges, and no other move changes any | Undo, Start over and Answer, which replace the board |
 | Pinned corners never separate | They're at the same point on every board and in every solution | They stay together in what's drawn during a drag or a loop, which uses floats |
 | Pieces are never mirrored | Wherever a chain is laid, each piece's corners are as far apart as they were, and run the same way round | The same of what's drawn, at any angle |
 | An answer fills both outlines without overlap | In every puzzle and answer, as many pieces wind round each point as the outline does. That's every point whose coordinates are fractions, so no gap is too thin to count. An answer has the player's own chain and angles, and the puzzle's figures | The pieces and figures are simple clockwise polygons, so that this means one piece inside and none outside |
 | Any hinges that do so are accepted | The board gives an answer for any whole chain of the puzzle's pieces whose angles let it fill the second outline. That supposes that each shape, as it lies there, turns clockwise at its top corner | That the shapes do, however they're turned. That the controls can reach those angles, and that the page then says so |
 | A hint is true | It says that hinges can work only if it has an answer that uses them | That it says they can't only when that's so. The search is compared with trying every turn for four pieces, and given hinges that work for each size. The clues that follow, and their wording |
+| Nothing that's kept is lost | Two solutions count as the same exactly when they differ only in which way up they lie. A board that's restored has the puzzle's pieces and the saved hinges and traces, and the saved places if those keep its pins together | That the shelf drops no others, that each move is saved, and that a sound board is restored at all |
 | The two figures differ | | No two that can be paired are alike, even turned or in a mirror |
 
 No proof covers the page's vars. The page tests check after each event that the board and the hints
 belong to the open puzzle, and that no closed chain has gone unnoticed. They also play a puzzle of
 each size on each grid to the end, and find it on the shelf after a reload.
 
-Everything else is only tested: that the search finds a puzzle, the count of pieces that fit, the
-shelf, and all of the controls and drawings. What the search finds and what the shelf loads are
+Everything else is only tested: that the search finds a puzzle, the count of pieces that fit,
+and all of the controls and drawings. What the search finds and what the shelf loads are
 checked at run time, by the same proved check as the player's answer.
 
 A piece that's let go clicks to a quarter turn, or to a sixth on the triangular grid, so a chain can
-only be closed at those angles, and the proofs speak of no others. There are only a few dozen pairs
-of figures for three pieces, so those come round again soonest.
+only be closed at those angles, and the proofs speak of no others.
 
 ## The code
 
 - site/src/rules has the exact geometry, the chain, the search for puzzles, and the proved claims.
   The longer proofs are in its proofs folder.
 - site/src/motion has the floats: dragging, springs and a solution's film.
-- site/src has the state (game, hand, camera, collection, playback) and the views.
+- site/src has the state (game, hand, camera, collection, drafts, playback) and the views.
 
-A puzzle's address is its seed, so a change to the figures or the search changes what old links open,
-and the puzzles that the tests play. site/src/rules/samples.tests lists one of each size and grid,
+A change to the figures or the search changes the puzzles that the tests play.
+site/src/rules/samples.tests lists one of each size and grid,
 and fails if they stop covering them all.
 
 The page uses Stet's look, icons, dialog, menus, toasts, tooltips, shortcuts and extra/undo. It

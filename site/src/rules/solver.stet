@@ -1,5 +1,5 @@
-// Finds out whether the player's own hinges can work, so that a hint never talks them out of a good
-// answer.
+// Finds out whether the player's own hinges can work, so that a hint never talks them out of a
+// whole chain that does.
 import ./chain { Chain }
 import ./dissection { Dissection }
 import ./grid { Placement }
