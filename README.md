@@ -68,9 +68,9 @@ No proof covers the page's vars. The page tests check after each event that the 
 belong to the open puzzle, and that no closed chain has gone unnoticed. They also play a puzzle of
 each size on each grid to the end, and find it on the shelf after a reload.
 
-Everything else is only tested: that the search finds a puzzle, the count of pieces that fit,
-and all of the controls and drawings. What the search finds and what the shelf loads are
-checked at run time, by the same proved check as the player's answer.
+Everything else is only tested: that the search finds a puzzle, the count of pieces that fit, and
+all of the controls and drawings. What the search finds and what the shelf loads are checked at run
+time, by the same proved check as the player's answer.
 
 A piece that's let go clicks to a quarter turn, or to a sixth on the triangular grid, so a chain can
 only be closed at those angles, and the proofs speak of no others.
@@ -83,8 +83,8 @@ only be closed at those angles, and the proofs speak of no others.
 - site/src has the state (game, hand, camera, collection, drafts, playback) and the views.
 
 A change to the figures or the search changes the puzzles that the tests play.
-site/src/rules/samples.tests lists one of each size and grid,
-and fails if they stop covering them all.
+site/src/rules/samples.tests lists one of each size and grid, and fails if they stop covering them
+all.
 
 The page uses Stet's look, icons, dialog, menus, toasts, tooltips, shortcuts and extra/undo. It
 leaves out extra/zoomable, since a drag has to move the chain and the mat frames itself, and tabs,
