@@ -81,7 +81,9 @@ test "a solution that can't be read at all doesn't take the others with it" {
   expect tab.is_visible("1 solution")
   swing_into_fish(tab)
   tab.reload()
-  expect tab.texts(css(".shelf strong")) == ["heart to fish", "triangle to square"]
+  expect [1, 2].map(i => tab.name_of(css(".shelf li:nth-child({i}) button")))
+    == ["Play heart to fish again", "Play triangle to square again"]
+  expect tab.is_visible("2 solutions")
 }
 
 test "whatever becomes of any field of one solution, its neighbors stay on the shelf" {
