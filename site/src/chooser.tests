@@ -17,6 +17,11 @@ test "each size gives a fresh puzzle with that many pieces, which its address br
   expect corners(friend, ".mat .piece.red") == corners(tab, ".mat .piece.red")
 }
 
+test "a link that was shared still opens its figures" {
+  (address, title) = each(("3-4", "peanut to magnet"), ("4-36", "rosebud to trophy"))
+  expect open_tab("/?puzzle={address}").texts(css(".bench h2")) == [title]
+}
+
 test "Back returns to the last puzzle, though it has fewer pieces" {
   tab = open_tab("/")
   tab.click("Classic")
