@@ -30,8 +30,6 @@ It's written in Stet, whose pages are experimental, and has only been tried in C
   It could be kept between visits, and Start over could be a step of Undo.
 - **May a corner be pinned to the middle of another piece's side?** "Corners where pieces meet" is
   read as a corner of both. Allowing it would add rings, and answers.
-- **Must old links keep their puzzles?** An address is a seed, so a change to the figures or the
-  search changes what links and the shelf's buttons open. It could carry a version.
 - **Are there enough small puzzles?** Three pieces give about two dozen pairs of figures, so those
   soon come round again. More would take more figures.
 
@@ -62,6 +60,7 @@ overflows, panics or runs for ever.
 | Any hinges that do so are accepted | The board gives an answer for any whole chain of the puzzle's pieces whose angles let it fill the second outline. That supposes that each shape, as it lies there, turns clockwise at its top corner | That the shapes do, however they're turned. That the controls can reach those angles, and that the page then says so |
 | A hint is true | It says that hinges can work only if it has an answer that uses them | That it says they can't only when that's so. The search is compared with trying every turn for four pieces, and given hinges that work for each size. The clues that follow, and their wording |
 | Nothing that's kept is lost | Two solutions count as the same exactly when they differ only in which way up they lie. A board that's restored has the puzzle's pieces and the saved hinges and traces, and the saved places if those keep its pins together | That the shelf drops no others, that each move is saved, and that a sound board is restored at all |
+| An address always opens the same puzzle | | Every family of figures, Classic, and 482 addresses of each size are compared with a record. An edit to the search that changed only other addresses would be missed |
 | The two figures differ | | No two that can be paired are alike, even turned or in a mirror |
 
 No proof covers the page's vars. The page tests check after each event that the board and the hints
@@ -82,9 +81,10 @@ only be closed at those angles, and the proofs speak of no others.
 - site/src/motion has the floats: dragging, springs and a solution's film.
 - site/src has the state (game, hand, camera, collection, drafts, playback) and the views.
 
-A change to the figures or the search changes the puzzles that the tests play.
-site/src/rules/samples.tests lists one of each size and grid, and fails if they stop covering them
-all.
+**An address must always open the same puzzle:** the same figures and the same pieces. It's only a
+seed, so don't add, remove, rename, redraw or reorder a figure or a family, and don't change what
+the search tries or the random numbers that it draws. If site/src/rules/addresses.tests fails, undo
+the edit, and never record a new digest. New figures or a new search need a new kind of address.
 
 The page uses Stet's look, icons, dialog, menus, toasts, tooltips, shortcuts and extra/undo. It
 leaves out extra/zoomable, since a drag has to move the chain and the mat frames itself, and tabs,

@@ -1,5 +1,5 @@
 // The figures that puzzles are cut from. Those in one family have the same area, so any of them
-// might swing into any other.
+// might swing into any other. Addresses depend on all of this, even its order, so it can't change.
 import ./dissection { Figure }
 import ./grid { Grid, Point }
 import ./polygon { sketch }

@@ -1,4 +1,5 @@
-// Every puzzle has a short code, from which it can be built again.
+// Every puzzle has a short code, from which it can be built again. Codes get shared, so each must
+// always build the same puzzle, which addresses.tests checks.
 import random { Rng }
 import ./classic
 import ./cutter { Cutter }
