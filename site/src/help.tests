@@ -31,3 +31,13 @@ test "no shortcut disturbs a solved puzzle" {
   expect tab.has_text(role(:status), "Solved!") and tab.is_visible("2 of 2 hinges")
   expect tab.count(css(".hinted, .trace")) == 0
 }
+
+test "holding h gives one hint, and pressing it again gives the next" {
+  tab = open_tab("/?puzzle=5-0")
+  tab.key_down("h")
+  for _ in 0..8 { tab.key_repeat("h") }
+  tab.key_up("h")
+  expect tab.count(css(".hinted")) == 1 and tab.count(css(".hinted.red")) == 1
+  tab.press("h")
+  expect tab.count(css(".hinted")) == 2 and tab.count(css(".hinted.yellow")) == 1
+}
