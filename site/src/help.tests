@@ -41,3 +41,28 @@ test "holding h gives one hint, and pressing it again gives the next" {
   tab.press("h")
   expect tab.count(css(".hinted")) == 2 and tab.count(css(".hinted.yellow")) == 1
 }
+
+test "whichever key asks for a hint, each press gives one, however long it's held" {
+  set_time_limit(120s)
+  (key, repeats) = (each("h", "enter", "space"), each(0, 1, 8))
+  tab = open_tab("/?puzzle=5-0")
+  tab.focus("Hint")
+  for presses in 1..=2 {
+    tab.key_down(key)
+    for _ in 0..repeats { tab.key_repeat(key) }
+    tab.key_up(key)
+    expect tab.count(css(".hinted")) == presses
+  }
+}
+
+test "a held key goes on turning a piece, and on undoing" {
+  tab = open_tab("/")
+  tab.key_down("r")
+  tab.key_repeat("r")
+  tab.key_up("r")
+  tab.key_down("ctrl")
+  tab.key_down("z")
+  expect tab.is_enabled("Undo")
+  tab.key_repeat("z")
+  expect tab.is_disabled("Undo")
+}
