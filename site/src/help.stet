@@ -31,7 +31,8 @@ pub fn press_key(event: KeyEvent) {
     :turn_right => hand.turn(hand.chosen, false)
     :go_back => game.bring_home()
     :undo => game.take_back()
-    :hint => game.give_hint()
+    // A hint can't be taken back, so a key that's held gives just one.
+    :hint => if not event.repeat { game.give_hint() }
     :help => open()
   }
 }
