@@ -60,6 +60,18 @@ test "Undo takes back turns and hinges, one at a time" {
   expect tab.is_visible("0 of 2 hinges") and tab.is_disabled("Undo")
 }
 
+test "Start over is one step of Undo, with the earlier steps behind it" {
+  tab = pinned_heart()
+  for _ in 0..2 { tab.click("Start over") }
+  expect tab.is_visible("0 of 2 hinges") and tab.is_enabled("Undo")
+  tab.click("Undo")
+  expect tab.is_visible("2 of 2 hinges")
+  tab.click("Undo")
+  expect tab.is_visible("1 of 2 hinges")
+  tab.reload()
+  expect tab.is_visible("1 of 2 hinges")
+}
+
 test "a paused solution stays in the outline until it's played" {
   tab = pinned_heart()
   tab.click("Pause the loops")
