@@ -1,6 +1,5 @@
-import test_tabs { BrowserTab, css, open_tab, wait }
-import ./drawing { paint }
-import ./playing { corners, pinned_heart, swing_into_fish }
+import test_tabs { BrowserTab, css, open_tab }
+import ./playing { corners, pinned_heart, swing_into_fish, work_on_mat }
 
 with test_tabs
 
@@ -57,18 +56,6 @@ test "hinges are still there after a reload, and after a slip onto another puzzl
 }
 
 type Return = reload | back | link
-
-// Every piece, hinge and trace on the mat, once it has come to rest.
-fn work_on_mat(tab: BrowserTab) -> List<List<(Int, Int)>> {
-  wait(3s)
-  colors = List.filled_by(tab.count(css(".mat .piece")), piece => paint(piece).name)
-  hinges = List.filled_by(
-    tab.count(css(".mat .hinge")),
-    i => ".mat .hinge:nth-child({i + 1} of .hinge) .leaf",
-  )
-  traces = colors.map(color => ".trace.{color}").filter(trace => tab.count(css(trace)) > 0)
-  (colors.map(color => ".mat .piece.{color}") + hinges + traces).map(shape => corners(tab, shape))
-}
 
 fn leave_and_return(tab: BrowserTab, way: Return) {
   match way {

@@ -1,5 +1,7 @@
-import test_tabs { css, open_tab, role, wait }
-import ./playing { corners, drag, pinned_heart, pinned_triangle, solve, swing_into_fish }
+import test_tabs { BrowserTab, css, open_tab, role, wait }
+import ./playing {
+  corners, drag, pinned_heart, pinned_triangle, solve, swing_into_fish, work_on_mat,
+}
 import ./rules/samples { every_kind }
 
 with test_tabs
@@ -70,6 +72,59 @@ test "Start over is one step of Undo, with the earlier steps behind it" {
   expect tab.is_visible("1 of 2 hinges")
   tab.reload()
   expect tab.is_visible("1 of 2 hinges")
+}
+
+// These can't solve the first puzzle, since none of them pins the blue piece.
+type Move = ring | turn | go_back | hint | start_over | undo
+type Moves = List<Move> where it.size <= 10
+
+fn make(tab: BrowserTab, move: Move) {
+  ring = css("#socket--250-50")
+  match move {
+    :ring => if tab.is_visible(ring) { tab.click(ring) }
+    :turn => tab.click("Turn red left")
+    :go_back => tab.press("b")
+    :hint => tab.click("Hint")
+    :start_over => tab.click("Start over")
+    :undo => tab.press("ctrl+z")
+  }
+}
+
+test "whatever changes the mat is one step of Undo, and nothing else is" (moves: Moves) {
+  set_time_limit(120s)
+  tab = open_tab("/")
+  tab.set_frame_rate(10)
+  untouched = work_on_mat(tab)
+
+  // This leaves the red piece in the fish, ready to leave a trace, and nothing to undo.
+  swing_into_fish(tab)
+  tab.reload()
+  var work = work_on_mat(tab), earlier = List<List<List<(Int, Int)>>>(), places_shown = 0
+  for move in moves + List.filled(moves.count(it => it != :undo), Move.undo) {
+    make(tab, move)
+    before = replace(edit work, work_on_mat(tab))
+    if move == :undo {
+      expect work == (earlier.pop() else before)
+    } else if work != before {
+      earlier.push(before)
+    }
+
+    if move == :hint { places_shown = min(places_shown + 1, 3) }
+    if move == :start_over {
+      expect work == untouched
+      places_shown = 0
+    }
+
+    expect tab.is_disabled("Undo") == earlier.is_empty()
+    expect tab.count(css(".hinted")) == places_shown
+  }
+}
+
+test "after a solve or Answer, Start over begins afresh" {
+  tab = pinned_heart()
+  if each(true, false) { swing_into_fish(tab) } else { tab.click("Answer") }
+  tab.click("Start over")
+  expect tab.is_visible("0 of 2 hinges") and tab.is_disabled("Undo")
 }
 
 test "a paused solution stays in the outline until it's played" {

@@ -18,6 +18,18 @@ pub fn corners(tab: BrowserTab, selector: Str) -> List<(Int, Int)> {
   exact_corners(tab, selector).map(corner => (rounded(corner.x), rounded(corner.y)))
 }
 
+// Every piece, hinge and trace on the mat, once it has come to rest.
+pub fn work_on_mat(tab: BrowserTab) -> List<List<(Int, Int)>> {
+  wait(3s)
+  colors = List.filled_by(tab.count(css(".mat .piece")), piece => paint(piece).name)
+  hinges = List.filled_by(
+    tab.count(css(".mat .hinge")),
+    i => ".mat .hinge:nth-child({i + 1} of .hinge) .leaf",
+  )
+  traces = colors.map(color => ".trace.{color}").filter(trace => tab.count(css(trace)) > 0)
+  (colors.map(color => ".mat .piece.{color}") + hinges + traces).map(shape => corners(tab, shape))
+}
+
 pub fn hold(tab: BrowserTab, x: F64, y: F64) {
   tab.point_at(css(".mat"), x, y)
   tab.pointer_down()
