@@ -26,8 +26,6 @@ It's written in Stet, whose pages are experimental, and has only been tried in C
   may say to take out a hinge that another answer uses. That can happen in about one puzzle in six,
   such as 3-0. They could search for an answer with the player's hinges, but then the places that
   they've already shown would move more often.
-- **Should more unfinished work be kept?** Closing the tab drops it, and Start over can't be undone.
-  It could be kept between visits, and Start over could be a step of Undo.
 - **May a corner be pinned to the middle of another piece's side?** "Corners where pieces meet" is
   read as a corner of both. Allowing it would add rings, and answers.
 - **Are there enough small puzzles?** Three pieces give about two dozen pairs of figures, so those
@@ -41,7 +39,10 @@ way are another solution. One that's damaged is left off, and the rest stay.
 Each tab keeps its unfinished boards: the hinges, the pieces' places and their traces. They come
 back after a reload or a visit to another puzzle, though Undo and the hints start afresh. Solving a
 puzzle or starting over drops its board, and looking at the answer doesn't. If the browser refuses
-to save a board, the game goes on and doesn't say so.
+to save a board, the game goes on and doesn't say so. Closing the tab drops them all.
+
+On an unfinished board, Start over is one step of Undo, which brings back the board and not the
+hints. On an untouched board it adds no step, and after a solve or Answer it clears Undo.
 
 ## The rules that it keeps
 

@@ -27,12 +27,14 @@ test "hints show each piece's place, and then lead from wrong hinges to right on
   expect tab.is_visible("Your hinges can make the fish. Swing each piece onto its color.")
 }
 
-test "starting over clears the hinges, the hints and Undo" {
+test "starting over clears the hinges and the hints, and Undo brings back just the hinges" {
   tab = pinned_heart()
   tab.click("Hint")
   tab.click("Start over")
   expect tab.count(css(".hinted")) == 0 and tab.is_visible("0 of 2 hinges")
-  expect tab.has_text(role(:status), "Click a ring") and tab.is_disabled("Undo")
+  expect tab.has_text(role(:status), "Click a ring")
+  tab.click("Undo")
+  expect tab.count(css(".hinted")) == 0 and tab.is_visible("2 of 2 hinges")
 }
 
 test "the answer replaces wrong hinges, and plays from the first figure" {

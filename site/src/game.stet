@@ -134,17 +134,21 @@ pub fn take_back() {
 pub fn open(new_code: Code, take new_puzzle: Dissection) {
   @code = new_code
   @puzzle = new_puzzle
+  @history.clear()
   begin(board_as_left())
 }
 
+// It may be a slip, so unless the game is over, Undo can bring the board back.
 pub fn start_over() {
+  empty = empty_board()
+  if @ending is not none { @history.clear() } else if @board != empty { @history.record(@board) }
+
   drafts.forget(@code)
-  begin(empty_board())
+  begin(empty)
 }
 
 fn begin(take opening: Board) {
   @board = opening
-  @history.clear()
   @guide = Guide(@puzzle)
   @ending = none
   @remark = none

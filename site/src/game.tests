@@ -1,3 +1,4 @@
+import random
 import test_tabs { BrowserTab, css, open_tab, role, wait }
 import ./playing {
   corners, drag, pinned_heart, pinned_triangle, solve, swing_into_fish, work_on_mat,
@@ -76,22 +77,22 @@ test "Start over is one step of Undo, with the earlier steps behind it" {
 
 // These can't solve the first puzzle, since none of them pins the blue piece.
 type Move = ring | turn | go_back | hint | start_over | undo
-type Moves = List<Move> where it.size <= 10
 
 fn make(tab: BrowserTab, move: Move) {
   ring = css("#socket--250-50")
   match move {
     :ring => if tab.is_visible(ring) { tab.click(ring) }
-    :turn => tab.click("Turn red left")
+    :turn => tab.click(role(:button, "Turn red left"))
     :go_back => tab.press("b")
     :hint => tab.click("Hint")
-    :start_over => tab.click("Start over")
+    :start_over => tab.click(role(:button, "Start over"))
     :undo => tab.press("ctrl+z")
   }
 }
 
-test "whatever changes the mat is one step of Undo, and nothing else is" (moves: Moves) {
-  set_time_limit(120s)
+test "whatever changes the mat is one step of Undo, and nothing else is" {
+  set_time_limit(240s)
+  var rng = random.new(each(0..4))
   tab = open_tab("/")
   tab.set_frame_rate(10)
   untouched = work_on_mat(tab)
@@ -100,7 +101,9 @@ test "whatever changes the mat is one step of Undo, and nothing else is" (moves:
   swing_into_fish(tab)
   tab.reload()
   var work = work_on_mat(tab), earlier = List<List<List<(Int, Int)>>>(), places_shown = 0
-  for move in moves + List.filled(moves.count(it => it != :undo), Move.undo) {
+  opening: List<Move> = [:start_over, :undo, :go_back, :start_over, :undo]
+  drawn = List.filled_by(30, _ => Move.all[rng.below(Move.all.size)])
+  for move in opening + drawn + List.filled(drawn.size, Move.undo) {
     make(tab, move)
     before = replace(edit work, work_on_mat(tab))
     if move == :undo {
