@@ -1,5 +1,8 @@
-import test_tabs { css, open_tab, role, wait }
-import ./playing { corners, pinned_heart }
+import math { tau }
+import test_tabs { BrowserTab, css, open_tab, role, wait }
+import ./drawing { Paint }
+import ./motion/vector { rounded }
+import ./playing { corners, exact_corners, number, pinned_heart }
 
 with test_tabs
 
@@ -47,4 +50,129 @@ test "the answer replaces wrong hinges, and plays from the first figure" {
   wait(4.6s)
   expect corners(tab, ".mat .piece.blue") == [(200, 100), (300, 200), (200, 300)]
   expect tab.is_visible("2 of 2 hinges") and tab.is_disabled("Hint")
+}
+
+const can_make_ribbon = "Your hinges can make the ribbon."
+
+fn ring(corner: Int) -> Text { "[aria-label$='at corner {corner}']" }
+
+// The verb is "Pin" or "Unpin". Where three corners meet, a menu asks which two.
+fn press_ring(tab: BrowserTab, corner: Int, verb: Str, pair: Str) {
+  tab.click(css(ring(corner)))
+  if tab.count(role(:menuitem)) > 0 { tab.click("{verb} {pair}") }
+}
+
+fn middle(tab: BrowserTab, circle: Str) -> (Int, Int) {
+  (
+    rounded(number(tab.attribute(css(circle), "cx"))),
+    rounded(number(tab.attribute(css(circle), "cy"))),
+  )
+}
+
+fn corner_at(tab: BrowserTab, corner: Int) -> (Int, Int) { middle(tab, "{ring(corner)} .ring") }
+
+fn marked_corner(tab: BrowserTab) -> Int {
+  all = List.filled_by(tab.count(css(".socket")), i => i + 1)
+  all.first_where(corner => corner_at(tab, corner) == middle(tab, ".beacon"))
+    else panic("the mark isn't on a ring")
+}
+
+fn take_hint(tab: BrowserTab) -> Text {
+  tab.click("Hint")
+  tab.texts(css(".bench [role=status]"))[0]
+}
+
+test "hints follow a hinge that the puzzle's own answer doesn't have" {
+  tab = open_tab("/?puzzle=3-0")
+  press_ring(tab, 3, "Pin", "red and yellow")
+  for color in ["red", "yellow", "blue"] {
+    expect take_hint(tab)
+      == "{can_make_ribbon} The outline now shows a place for the {color} piece."
+  }
+
+  expect take_hint(tab) == "{can_make_ribbon} Pin red and blue at the marked corner."
+  expect marked_corner(tab) == 1
+}
+
+test "the answer has the player's hinge, though their chain isn't whole" {
+  tab = open_tab("/?puzzle=3-0")
+  expected = [3, 1].map(corner => corner_at(tab, corner))
+  press_ring(tab, 3, "Pin", "red and yellow")
+  tab.click("Answer")
+  wait(1s)
+  expect [1, 2].map(nth => middle(tab, ".mat .hinge:nth-child({nth} of .hinge) .pin")) == expected
+}
+
+test "one hinge that no answer has gets a verdict, and has to come out" {
+  tab = open_tab("/?puzzle=3-34")
+  press_ring(tab, 6, "Pin", "red and blue")
+  expect take_hint(tab)
+    == "These hinges can't make the fish. The outline now shows a place for the red piece."
+  for _ in 0..2 { tab.click("Hint") }
+  expect take_hint(tab)
+    == "These hinges can't make the fish. Take out the marked hinge, between red and blue."
+  expect marked_corner(tab) == 6
+}
+
+fn places(tab: BrowserTab) -> List<List<(Int, Int)>> {
+  ["red", "yellow", "blue"].map(color => corners(tab, ".hinted.{color}"))
+}
+
+test "the places move only when they have to, and then the hint says so" {
+  tab = open_tab("/?puzzle=3-0")
+  for color in ["red", "yellow", "blue"] {
+    expect take_hint(tab) == "The outline now shows a place for the {color} piece."
+  }
+
+  shown = places(tab)
+  press_ring(tab, 4, "Pin", "red and yellow")
+  expect take_hint(tab).starts_with("{can_make_ribbon} Pin ")
+  expect places(tab) == shown and marked_corner(tab) == 2
+  press_ring(tab, 4, "Unpin", "red and yellow")
+  press_ring(tab, 3, "Pin", "red and yellow")
+  expect take_hint(tab)
+    == "{can_make_ribbon} The places have moved to suit your hinges. Pin red and blue at the marked corner."
+  expect places(tab) != shown and marked_corner(tab) == 1
+  expect take_hint(tab) == "{can_make_ribbon} Pin red and blue at the marked corner."
+}
+
+// Turns a piece of the square grid until it's drawn at the same angle as its place.
+fn swing_onto_color(tab: BrowserTab, color: Paint) {
+  wait(2s)
+  angles = [".mat .piece", ".hinted"].map(kind => {
+    shape = exact_corners(tab, "{kind}.{color.name}")
+    (shape[1] - shape[0]).angle()
+  })
+
+  for _ in 0..rounded((angles[1] - angles[0]) / (tau / 4.0)).floor_mod(4) {
+    tab.press_in("The {color.name} piece", "enter")
+  }
+}
+
+test "doing as the hints say solves seven pieces, and keeps a hinge that half of the answers have" {
+  set_time_limit(120s)
+  tab = open_tab("/?puzzle=7-227120")
+  tab.set_frame_rate(10)
+  verdict = "Your hinges can make the {tab.texts(css(".caption"))[1]}. "
+  press_ring(tab, 2, "Pin", "red and pink")
+  for _ in 0..7 {
+    expect take_hint(tab).starts_with("{verdict}The outline now shows")
+  }
+
+  for _ in 0..5 {
+    (opening, rest) = take_hint(tab).cut_text("Pin ")
+    expect opening == verdict
+    press_ring(tab, marked_corner(tab), "Pin", (rest else "").cut_text(" at ").0)
+  }
+
+  expect take_hint(tab) == "{verdict}Swing each piece onto its color."
+
+  // A piece takes along all that hangs from it, so each round settles those one hinge farther out.
+  for _ in Paint.all {
+    for color in Paint.all {
+      if tab.is_enabled("Hint") { swing_onto_color(tab, color) }
+    }
+  }
+
+  expect tab.has_text(role(:status), "Solved!")
 }
