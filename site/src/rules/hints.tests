@@ -1,3 +1,4 @@
+import ./answers { every_answer, has_all, sample_chains }
 import ./puzzles { Code }
 import ./samples { every_kind, random_chain }
 
@@ -27,4 +28,23 @@ test "hints follow hinges that work only with the pieces in other places than th
   expect puzzle.rehinged(chain, puzzle.turns()) is none
   var guide = Guide(puzzle)
   expect guide.hint(chain).verdict == :can_close and guide.solution.chain == chain
+}
+
+// Besides one of each kind, some whose answers put the pieces in many different places.
+const codes: List<Code> = every_kind + [:fresh(3, 0), :fresh(7, 227120), :fresh(7, 0)]
+
+test "a hint's verdict is true of any hinges, and it follows them if some answer has them all" {
+  set_time_limit(240s)
+  puzzle = codes[each(0..codes.size)].build()
+  answers = every_answer(puzzle)
+  var guide = Guide(puzzle)
+  for chain in sample_chains(puzzle, answers) {
+    can_close = answers.any(answer => has_all(answer, chain))
+    hint = guide.hint(chain)
+    expect (hint.verdict == :can_close) == (can_close and not chain.hinges.is_empty())
+    expect (hint.verdict == :cannot_close) == not can_close
+    if can_close {
+      expect has_all(guide.solution, chain) and hint.clue is not :unpin(_)
+    }
+  }
 }
