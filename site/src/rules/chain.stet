@@ -127,6 +127,29 @@ pub fn pinned(grid: Grid, pieces: [Polygon], hinges: [Hinge]) -> Chain {
   chain
 }
 
+// This chain, with each of the spare hinges that joins two of its groups.
+pub fn Chain.joined_by(self, spares: [Hinge]) -> Chain {
+  require spares.all(hinge => joins_corners(hinge, @pieces))
+  claim result.extends(self)
+
+  var chain = self
+  for hinge in spares {
+    if not chain.are_joined(hinge.first, hinge.second) {
+      chain.pin(hinge) catch _ { panic("a spare hinge was refused") }
+    }
+  }
+
+  chain
+}
+
+// Whether it's the other chain, with perhaps some more hinges.
+pub spec fn Chain.extends(self, other: Chain) -> Bool {
+  @grid == other.grid
+    and @pieces == other.pieces
+    and other.hinges.size <= @hinges.size
+    and @hinges[..other.hinges.size] == other.hinges
+}
+
 // Every hinge that could go where two pieces' corners meet.
 pub fn Chain.possible_hinges(self) -> List<Hinge> {
   claim every hinge: Hinge { result.has(hinge) == joins_corners(hinge, @pieces) }
@@ -175,6 +198,13 @@ pub spec fn Chain.lays(self, placements: [Placement], shapes: [Polygon]) -> Bool
 // Whether every two pinned corners are at the same point, when the pieces are laid like this.
 pub spec fn Chain.holds(self, placements: [Placement]) -> Bool {
   placements.size == @pieces.size and every hinge in @hinges { is_shut(@grid, hinge, placements) }
+}
+
+// Whether laying the pieces like this would pull the hinge's two corners apart.
+pub fn Chain.would_tear(self, hinge: Hinge, placements: [Placement]) -> Bool {
+  claim result == not is_shut(@grid, hinge, placements)
+
+  @grid.place(hinge.at, placements[hinge.first]) != @grid.place(hinge.at, placements[hinge.second])
 }
 
 spec fn is_shut(grid: Grid, hinge: Hinge, placements: [Placement]) -> Bool {

@@ -24,7 +24,7 @@ pub fn Room.admit(edit self, piece: [Point]) -> Bool {
   true
 }
 
-fn samples(shape: [Point]) -> List<Point> {
+pub fn samples(shape: [Point]) -> List<Point> {
   (low, high) = bounds(shape)
   var found = List<Point>()
   for row in low.y.floor_div(spacing)..=high.y.floor_div(spacing) {

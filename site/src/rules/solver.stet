@@ -1,55 +1,57 @@
-// Finds out whether the player's own hinges can work, so that a hint never talks them out of a
-// whole chain that does.
-import ./chain { Chain }
+// Finds out whether some answer has all of the player's hinges, so that a hint never talks them out
+// of ones that work.
+import ./berths { Berth, berths_in }
+import ./chain { Chain, Hinge }
 import ./dissection { Dissection }
 import ./grid { Placement }
-import ./links { Link, links_from }
-import ./polygon { first_corner }
-import ./room { Room }
 
-// Some of the pieces, laid in the second figure.
-type Trial { placements: List<Placement>, room: Room }
+// The berths that are still open to each piece. One that has been laid has just one.
+type Options = List<List<Frozen<Berth>>>
 
 pub fn close(chain: Chain, puzzle: Dissection) -> Dissection? {
-  claim if result is some(found) { found.is_made_of(chain, puzzle.first, puzzle.second) }
-
-  if not chain.is_whole() { return none }
-  empty = Trial {
-    placements: chain.pieces.map(_ => Placement {}),
-    room: Room(puzzle.second.outline),
+  claim if result is some(found) {
+    found.chain.extends(chain) and found.first == puzzle.first and found.second == puzzle.second
   }
 
-  // Some corner of some piece has to go here.
-  tip = first_corner(puzzle.second.outline)
-  for piece, corners in chain.pieces {
-    for corner in corners {
-      for turn in 0..chain.grid.steps {
-        trial = empty.laying(chain, piece, chain.grid.taking(corner, tip, turn)) else continue
-        if finish(trial, links_from(chain, [piece]), chain, puzzle) is some(found) { return found }
-      }
-    }
+  hinges = chain.possible_hinges()
+  pieces = List.filled_by(chain.pieces.size, piece => piece)
+  for closing in closings(chain, berths_in(puzzle.second.outline, chain), pieces, hinges) {
+    shut = hinges.filter(hinge => not chain.would_tear(hinge, closing))
+    turns = closing.map(placement => placement.turn)
+    if puzzle.rehinged(chain.joined_by(shut), turns) is some(found) { return found }
   }
 
   none
 }
 
-fn finish(trial: Trial, links: [Link], chain: Chain, puzzle: Dissection) -> Dissection? {
-  claim if result is some(found) { found.is_made_of(chain, puzzle.first, puzzle.second) }
+// Every way to lay the unlaid pieces that tears none of the chain's hinges, and leaves enough of
+// the candidates shut to make it whole.
+fn closings(
+  chain: Chain,
+  options: Options,
+  unlaid: [Int],
+  candidates: [Hinge],
+) -> List<List<Placement>> {
+  if options.any(it => it.is_empty()) { return [] }
+  if not chain.hinges.all(hinge => could_shut(hinge, chain, options)) { return [] }
+  hinges = candidates.filter(hinge => could_shut(hinge, chain, options))
+  if not chain.joined_by(hinges).is_whole() { return [] }
 
-  link = links.first() else return puzzle.rehinged(chain, trial.placements.map(it => it.turn))
-
-  pin = chain.grid.place(link.at, trial.placements[link.parent])
-  for turn in 0..chain.grid.steps {
-    next = trial.laying(chain, link.child, chain.grid.taking(link.at, pin, turn)) else continue
-    if finish(next, links[1..], chain, puzzle) is some(found) { return found }
-  }
-
-  none
+  // The hardest piece goes first. Small ones fit almost anywhere, so trying them early is slow.
+  piece = unlaid.min_by(it => options[it].size) else return [options.map(it => it[0].placement)]
+  others = unlaid.filter(it => it != piece)
+  options[piece].flat_map(berth => {
+    var left = options
+    left[piece] = [berth]
+    for other in others { left[other].retain(it => not it.overlaps(berth)) }
+    closings(chain, left, others, hinges)
+  })
 }
 
-fn Trial.laying(self, chain: Chain, piece: Int, placement: Placement) -> Trial? {
-  var next = self
-  if not next.room.admit(chain.grid.place_all(chain.pieces[piece], placement)) { return none }
-  next.placements[piece] = placement
-  next
+fn could_shut(hinge: Hinge, chain: Chain, options: Options) -> Bool {
+  near = chain.pieces[hinge.first].find(hinge.at) else return false
+  far = chain.pieces[hinge.second].find(hinge.at) else return false
+  options[hinge.first].any(one => {
+    options[hinge.second].any(other => one.corners[near] == other.corners[far])
+  })
 }

@@ -1,3 +1,4 @@
+import ./answers { every_answer, has_all, sample_chains }
 import ./chain { pinned }
 import ./puzzles { Code }
 import ./samples { every_kind, working_chain }
@@ -43,5 +44,16 @@ test "the solver closes any hinges that stay shut in a puzzle's own answer" {
     chain = working_chain(puzzle, seed)
     found = close(chain, puzzle)
     expect found?.chain == chain and found?.second == puzzle.second
+  }
+}
+
+test "the solver finishes an unfinished chain just when some answer has all of its hinges" {
+  set_time_limit(240s)
+  puzzle = Code.fresh(each(3..=6), each(10..16)).build()
+  answers = every_answer(puzzle)
+  for chain in sample_chains(puzzle, answers) {
+    found = close(chain, puzzle)
+    expect (found is not none) == answers.any(answer => has_all(answer, chain))
+    if found is some(answer) { expect has_all(answer, chain) }
   }
 }
