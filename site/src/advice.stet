@@ -26,7 +26,7 @@ fn on_ending(is_revealed: Bool) -> Text {
 
 fn on_verdict(verdict: Verdict) -> Text {
   match verdict {
-    :unfinished => ""
+    :no_hinges => ""
     :can_close => "Your hinges can make the {game.puzzle.second.name}. "
     :cannot_close => "These hinges can't make the {game.puzzle.second.name}. "
   }

@@ -23,7 +23,7 @@ test "hints show each piece's place, and then lead from wrong hinges to right on
   tab.click("Unpin red and blue at corner 6")
   expect tab.count(css(".beacon")) == 0
   tab.click("Hint")
-  expect tab.is_visible("Pin yellow and blue at the marked corner.")
+  expect tab.is_visible("Your hinges can make the fish. Pin yellow and blue at the marked corner.")
   expect tab.attribute(css(".beacon"), "cx") == "-300"
   tab.click("Pin yellow and blue at corner 4")
   tab.click("Hint")

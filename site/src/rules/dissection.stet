@@ -115,6 +115,18 @@ pub fn Dissection.rehinged(self, chain: Chain, turns: [Int]) -> Dissection? {
   Dissection.of(chain, copy @first, copy @second, turns)
 }
 
+// An answer with every piece where it is in this one, which has all of that chain's hinges.
+pub fn Dissection.adopting(self, chain: Chain) -> Dissection? {
+  require chain.pieces == @chain.pieces and chain.grid == @chain.grid
+  claim (result is not none) == chain.holds(@closing)
+  claim if result is some(found) {
+    found.chain.extends(chain) and found.is_made_of(found.chain, @first, @second) and found.closing == @closing
+  }
+
+  if chain.hinges.any(hinge => chain.would_tear(hinge, @closing)) { return none }
+  Dissection { ..self, chain: chain.joined_by(@chain.hinges) }
+}
+
 pub fn Dissection.turns(self) -> List<Int> { @closing.map(placement => placement.turn) }
 
 pub fn Dissection.title(self) -> Text { "{@first.name} to {@second.name}" }

@@ -5,8 +5,8 @@ import ./solver
 
 pub type Clue = place(piece: Int) | unpin(Hinge) | pin(Hinge) | swing
 
-// Whether the player's hinges can make the second figure.
-pub type Verdict = unfinished | can_close | cannot_close
+// Whether some answer has all of the player's hinges.
+pub type Verdict = no_hinges | can_close | cannot_close
 
 pub data Hint { verdict: Verdict, clue: Clue }
 
@@ -22,23 +22,45 @@ pub fn Guide.new(take puzzle: Dissection) -> Guide {
   Guide { solution: puzzle }
 }
 
-// Switches to the player's own answer, if their hinges can work.
+// Switches to an answer that has all of the player's hinges, if there is one.
 pub fn Guide.follow(edit self, chain: Chain) -> Verdict {
-  claim (result == :unfinished) == (chain.hinges.size != chain.pieces.size - 1)
+  require chain.pieces == @solution.chain.pieces and chain.grid == @solution.chain.grid
+  claim (result == :no_hinges) == chain.hinges.is_empty()
 
   // It never says that hinges can work unless it has an answer that uses them.
-  claim if result == :can_close { @solution.chain == chain } else { identical(self, old self) }
+  claim if result == :can_close {
+    @solution.chain.extends(chain)
+  } else {
+    identical(self, old self)
+  }
 
-  if not chain.is_whole() { return :unfinished }
+  if chain.hinges.is_empty() { return :no_hinges }
 
   // The same places are tried first, so that earlier hints stay true if they can.
-  own = @solution.rehinged(chain, @solution.turns()) else solver.close(chain, @solution)
+  own = @solution.adopting(chain) else solver.close(chain, @solution)
   @solution = own else return :cannot_close
   :can_close
 }
 
 pub fn Guide.hint(edit self, chain: Chain) -> Hint {
-  claim if result.verdict == :can_close { @solution.chain == chain }
+  require chain.pieces == @solution.chain.pieces and chain.grid == @solution.chain.grid
+  claim (result.verdict == :no_hinges) == chain.hinges.is_empty()
+  claim if result.verdict == :can_close { @solution.chain.extends(chain) }
+
+  // It says to take a hinge out only when it has said that the hinges can't work.
+  claim if result.clue is :unpin(hinge) {
+    result.verdict == :cannot_close and chain.hinges.has(hinge)
+  }
+
+  // A hinge to pin can be pinned, and is in an answer that has all the others.
+  claim if result.clue is :pin(hinge) {
+    not chain.are_joined(hinge.first, hinge.second)
+      and @solution.chain.hinges.has(hinge)
+      and @solution.chain.extends(chain)
+  }
+
+  // It says to swing only when the chain is an answer's.
+  claim if result.clue == :swing { @solution.chain.hinges == chain.hinges }
 
   verdict = @follow(chain)
   if @pieces_shown == chain.pieces.size { return Hint { verdict, clue: @hinge_clue(chain) } }
@@ -47,13 +69,10 @@ pub fn Guide.hint(edit self, chain: Chain) -> Hint {
 }
 
 fn Guide.hinge_clue(self, chain: Chain) -> Clue {
-  if chain.hinges.first_where(hinge => @would_tear(hinge)) is some(wrong) { return :unpin(wrong) }
+  if chain.hinges.first_where(it => chain.would_tear(it, @solution.closing)) is some(wrong) {
+    return :unpin(wrong)
+  }
+
   missing = @solution.chain.hinges.first_where(it => not chain.are_joined(it.first, it.second))
   :pin(missing else return :swing)
-}
-
-fn Guide.would_tear(self, hinge: Hinge) -> Bool {
-  grid = @solution.chain.grid
-  grid.place(hinge.at, @solution.closing[hinge.first])
-    != grid.place(hinge.at, @solution.closing[hinge.second])
 }

@@ -10,7 +10,8 @@ test "following the hints mends any hinges, and leaves good ones alone" {
     var guide = Guide(puzzle)
     for _ in 0..3 * chain.pieces.size {
       hint = guide.hint(chain)
-      if hint.verdict == :can_close { expect hint.clue is :place(_) | :swing }
+      if hint.verdict == :can_close { expect hint.clue is not :unpin(_) }
+      if hint.verdict == :can_close and chain.is_whole() { expect hint.clue is :place(_) | :swing }
       if hint.clue is :unpin(hinge) { chain.unpin(hinge) }
       if hint.clue is :pin(hinge) { chain.pin(hinge) }
     }
