@@ -2,14 +2,14 @@
 import ./drawing { paint, pair_name }
 import ./game
 import ./playback
-import ./rules/hints { Clue, Verdict }
+import ./rules/hints { Clue, Hint, Verdict }
 
 pub fn advice() -> Text {
   if game.ending is some(ending) { return on_ending(ending.is_revealed) }
   match game.remark {
     some(:refused(hinge)) =>
       "The {pair_name(hinge)} pieces are already joined. Click a hinge to take it out first."
-    some(:hint(hint)) => on_verdict(hint.verdict) + on_clue(hint.clue)
+    some(:hint(hint)) => on_hint(hint)
     none => if game.board.chain.is_whole() { on_swinging() } else { on_pinning() }
   }
 }
@@ -22,6 +22,11 @@ fn on_ending(is_revealed: Bool) -> Text {
   } else {
     "Play the loops to see how the {feat}"
   }
+}
+
+fn on_hint(hint: Hint) -> Text {
+  notice = if hint.has_moved_places { "The places have moved to suit your hinges. " } else { "" }
+  on_verdict(hint.verdict) + notice + on_clue(hint.clue)
 }
 
 fn on_verdict(verdict: Verdict) -> Text {

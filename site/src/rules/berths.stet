@@ -33,7 +33,9 @@ pub fn berths_in(outline: [Point], chain: Chain) -> List<List<Frozen<Berth>>> {
 
   var moorings = Set<Mooring>()
   for piece, corners in chain.pieces {
-    for corner in corners { moorings.add(Mooring { piece, corner, at: first_corner(outline) }) }
+    for corner in corners {
+      moorings.add(Mooring { piece, corner, at: first_corner(outline) })
+    }
   }
 
   hinges = chain.possible_hinges()

@@ -131,15 +131,31 @@ pub fn pinned(grid: Grid, pieces: [Polygon], hinges: [Hinge]) -> Chain {
 pub fn Chain.joined_by(self, spares: [Hinge]) -> Chain {
   require spares.all(hinge => joins_corners(hinge, @pieces))
   claim result.extends(self)
+  claim every hinge in result.hinges { @hinges.has(hinge) or spares.has(hinge) }
+  claim every hinge in spares { result.handles[hinge.first] == result.handles[hinge.second] }
 
   var chain = self
-  for hinge in spares {
+  for i, hinge in spares {
+    invariant chain.extends(self)
+    invariant every it in chain.hinges { @hinges.has(it) or spares.has(it) }
+    invariant every it in spares[..i] { chain.handles[it.first] == chain.handles[it.second] }
+
     if not chain.are_joined(hinge.first, hinge.second) {
       chain.pin(hinge) catch _ { panic("a spare hinge was refused") }
     }
   }
 
   chain
+}
+
+// A chain is whole if it joins the two pieces of every hinge in one that is.
+pub proof fn joins_all_is_whole(chain: Chain, whole: Chain) {
+  require chain.pieces == whole.pieces and whole.is_whole()
+  require every hinge in whole.hinges { chain.handles[hinge.first] == chain.handles[hinge.second] }
+  claim chain.is_whole()
+
+  spec group = chain.handles.map(handle => handle == 0)
+  prove group.size == whole.pieces.size and breaks_none(group, whole.hinges)
 }
 
 // Whether it's the other chain, with perhaps some more hinges.

@@ -1,7 +1,7 @@
 // A chain that closes into two figures. A puzzle is one of these with its hinges kept secret, and
 // the player's answer is another, so both have to pass the same test.
 import json { Json }
-import ./chain { Chain, moves_as_one }
+import ./chain { Chain, joins_all_is_whole, moves_as_one }
 import ./grid { Placement, Point }
 import ./polygon { Polygon, fills, is_covered_once, is_tiling, is_way_into, lays_as_one, way_into }
 
@@ -120,11 +120,33 @@ pub fn Dissection.adopting(self, chain: Chain) -> Dissection? {
   require chain.pieces == @chain.pieces and chain.grid == @chain.grid
   claim (result is not none) == chain.holds(@closing)
   claim if result is some(found) {
-    found.chain.extends(chain) and found.is_made_of(found.chain, @first, @second) and found.closing == @closing
+    found.chain.extends(chain)
+      and found.is_made_of(found.chain, @first, @second)
+      and found.closing == @closing
   }
 
   if chain.hinges.any(hinge => chain.would_tear(hinge, @closing)) { return none }
-  Dissection { ..self, chain: chain.joined_by(@chain.hinges) }
+  whole = chain.joined_by(@chain.hinges)
+  proof joins_all_is_whole(whole, @chain)
+  Dissection { ..self, chain: whole }
+}
+
+// Whether the piece would cover the same ground if it were laid like this. It may have turned onto
+// its own shape.
+pub fn Dissection.keeps_place(self, piece: Int, placement: Placement) -> Bool {
+  claim if placement == @closing[piece] { result }
+
+  (grid, corners) = (@chain.grid, @chain.pieces[piece])
+  fills([grid.place_all(corners, placement)], grid.place_all(corners, @closing[piece]))
+}
+
+// Which of the first few pieces would be somewhere else, if they were all laid like this.
+pub fn Dissection.moved_pieces(self, count: Int, placements: [Placement]) -> List<Int> {
+  claim every piece: Int {
+    result.has(piece) == (0 <= piece < count and not @keeps_place(piece, placements[piece]))
+  }
+
+  List.filled_by(count, piece => piece).filter(piece => not @keeps_place(piece, placements[piece]))
 }
 
 pub fn Dissection.turns(self) -> List<Int> { @closing.map(placement => placement.turn) }

@@ -1,5 +1,5 @@
 // Hints show where each piece goes, and after that which hinges to change.
-import ./chain { Chain, Hinge }
+import ./chain { Chain, Hinge, joins_all_is_whole }
 import ./dissection { Dissection }
 import ./solver
 
@@ -8,7 +8,7 @@ pub type Clue = place(piece: Int) | unpin(Hinge) | pin(Hinge) | swing
 // Whether some answer has all of the player's hinges.
 pub type Verdict = no_hinges | can_close | cannot_close
 
-pub data Hint { verdict: Verdict, clue: Clue }
+pub data Hint { verdict: Verdict, has_moved_places: Bool = false, clue: Clue }
 
 pub type Guide { pub readonly solution: Dissection, pub readonly pieces_shown: Int = 0 }
   // Hints are always about the puzzle's own figures.
@@ -37,7 +37,7 @@ pub fn Guide.follow(edit self, chain: Chain) -> Verdict {
   if chain.hinges.is_empty() { return :no_hinges }
 
   // The same places are tried first, so that earlier hints stay true if they can.
-  own = @solution.adopting(chain) else solver.close(chain, @solution)
+  own = @solution.adopting(chain) else solver.close(chain, @solution, pieces_shown: @pieces_shown)
   @solution = own else return :cannot_close
   :can_close
 }
@@ -62,17 +62,35 @@ pub fn Guide.hint(edit self, chain: Chain) -> Hint {
   // It says to swing only when the chain is an answer's.
   claim if result.clue == :swing { @solution.chain.hinges == chain.hinges }
 
+  // Nothing moves while the hinges fit the answer that's being shown.
+  claim if chain.holds(old @solution.closing) {
+    result.verdict != :cannot_close and @solution.closing == old @solution.closing
+  }
+
+  // It says that the places have moved just when one that was shown covers different ground.
+  claim result.has_moved_places == any piece in 0..old @pieces_shown {
+    not @solution.keeps_place(piece, (old @solution.closing)[piece])
+  }
+
+  shown = copy @solution.closing
   verdict = @follow(chain)
-  if @pieces_shown == chain.pieces.size { return Hint { verdict, clue: @hinge_clue(chain) } }
+  has_moved_places = not @solution.moved_pieces(@pieces_shown, shown).is_empty()
+  if @pieces_shown == chain.pieces.size {
+    return Hint { verdict, has_moved_places, clue: @hinge_clue(chain) }
+  }
+
   @pieces_shown += 1
-  Hint { verdict, clue: :place(@pieces_shown - 1) }
+  Hint { verdict, has_moved_places, clue: :place(@pieces_shown - 1) }
 }
 
 fn Guide.hinge_clue(self, chain: Chain) -> Clue {
+  require chain.pieces == @solution.chain.pieces
+
   if chain.hinges.first_where(it => chain.would_tear(it, @solution.closing)) is some(wrong) {
     return :unpin(wrong)
   }
 
   missing = @solution.chain.hinges.first_where(it => not chain.are_joined(it.first, it.second))
+  proof if missing is none { joins_all_is_whole(chain, @solution.chain) }
   :pin(missing else return :swing)
 }

@@ -1,5 +1,6 @@
 import ./answers { every_answer, has_all, sample_chains }
 import ./puzzles { Code }
+import ./room
 import ./samples { every_kind, random_chain }
 
 test "following the hints mends any hinges, and leaves good ones alone" {
@@ -47,5 +48,33 @@ test "a hint's verdict is true of any hinges, and it follows them if some answer
     if can_close {
       expect has_all(guide.solution, chain) and hint.clue is not :unpin(_)
     }
+  }
+}
+
+// How many of these first pieces cover other points in one answer than in the other.
+fn moved_between(one: Dissection, other: Dissection, first_pieces: Int) -> Int {
+  (before, after) = (one.chain.laid(one.closing), other.chain.laid(other.closing))
+  List
+    .filled_by(first_pieces, piece => piece)
+    .count(it => room.samples(before[it]) != room.samples(after[it]))
+}
+
+test "a hint moves as few of the places already shown as it can, and says if it moved any" {
+  set_time_limit(240s)
+  puzzle = codes[each(0..codes.size)].build()
+  answers = every_answer(puzzle)
+  chains = sample_chains(puzzle, answers)
+  var showing = Guide(puzzle)
+  for shown in 0..=puzzle.chain.pieces.size {
+    for chain in chains {
+      var guide = copy showing
+      hint = guide.hint(chain)
+      choices = answers.filter(answer => has_all(answer, chain))
+      fewest = choices.map(answer => moved_between(puzzle, answer, shown)).min() else 0
+      expect moved_between(puzzle, guide.solution, shown) == fewest
+      expect hint.has_moved_places == (fewest > 0)
+    }
+
+    _ = showing.hint(puzzle.chain)
   }
 }

@@ -8,14 +8,17 @@ import ./grid { Placement }
 // The berths that are still open to each piece. One that has been laid has just one.
 type Options = List<List<Frozen<Berth>>>
 
-pub fn close(chain: Chain, puzzle: Dissection) -> Dissection? {
+// Of all such answers, it gives one that moves the fewest of the pieces that the puzzle has shown.
+pub fn close(chain: Chain, puzzle: Dissection, pieces_shown: Int = 0) -> Dissection? {
   claim if result is some(found) {
     found.chain.extends(chain) and found.first == puzzle.first and found.second == puzzle.second
   }
 
   hinges = chain.possible_hinges()
   pieces = List.filled_by(chain.pieces.size, piece => piece)
-  for closing in closings(chain, berths_in(puzzle.second.outline, chain), pieces, hinges) {
+  ways = closings(chain, berths_in(puzzle.second.outline, chain), pieces, hinges)
+    .map(closing => (puzzle.moved_pieces(pieces_shown, closing).size, closing))
+  for (_, closing) in ways.sorted_by(way => way.0) {
     shut = hinges.filter(hinge => not chain.would_tear(hinge, closing))
     turns = closing.map(placement => placement.turn)
     if puzzle.rehinged(chain.joined_by(shut), turns) is some(found) { return found }
