@@ -1,4 +1,5 @@
 import ./answers { every_answer, has_all, sample_chains }
+import ./board { Board }
 import ./puzzles { Code }
 import ./room
 import ./samples { every_kind, random_chain }
@@ -76,5 +77,40 @@ test "a hint moves as few of the places already shown as it can, and says if it 
     }
 
     _ = showing.hint(puzzle.chain)
+  }
+}
+
+// A search that lays small pieces early takes hundreds of times as long on these.
+test "the puzzles that are hardest to search get a hint for one hinge in good time" {
+  set_time_limit(30s)
+  puzzle = Code.fresh(7, each(63, 77, 126, 2281)).build()
+  bare = Chain(puzzle.chain.grid, puzzle.chain.pieces)
+  hinge = bare.possible_hinges().last_where(it => bare.would_tear(it, puzzle.closing))
+    else panic("every hinge works")
+  var guide = Guide(puzzle)
+  expect guide.hint(bare.joined_by([hinge])).verdict != :no_hinges
+}
+
+test "from any hinges, doing as each hint says ends in an answer, and takes out none that work" {
+  set_time_limit(240s)
+  puzzle = codes[each(0..codes.size)].build()
+  answers = every_answer(puzzle)
+  for start in sample_chains(puzzle, answers) {
+    var chain = copy start, guide = Guide(puzzle)
+    for _ in 0..3 * chain.pieces.size {
+      match guide.hint(chain).clue {
+        :unpin(hinge) => {
+          expect not answers.any(answer => has_all(answer, chain))
+          chain.unpin(hinge)
+        }
+        :pin(hinge) => chain.pin(hinge)
+        else => {}
+      }
+    }
+
+    expect guide.hint(chain) == Hint { verdict: :can_close, clue: :swing }
+    var board = Board(chain, puzzle.second.outline)
+    board.move_to(guide.solution.closing)
+    expect board.answer(puzzle) is not none
   }
 }
