@@ -10,8 +10,7 @@ of another, such as a fish. Pin the pieces into one chain, and swing it from one
 
 Puzzles have three to seven pieces. The page cuts each one when you ask, by searching for a chain
 between two of its 77 figures, and the address names it so that you can share it. "Classic" is
-Dudeney's triangle and square. Once your chain is whole, a hint says whether its hinges can work.
-Press `?` for the keys.
+Dudeney's triangle and square. Press `?` for the keys.
 
 It's written in Stet, whose pages are experimental, and has only been tried in Chromium.
 
@@ -20,16 +19,17 @@ It's written in Stet, whose pages are experimental, and has only been tried in C
     stet test           # runs the tests, some of them in Chromium
     stet release        # writes the site to site/dist
 
-## Open questions for the owner
+## Hints
 
-- **Should hints follow a chain that isn't whole yet?** Until it is, they lead to one answer, and
-  may say to take out a hinge that another answer uses. That can happen in about one puzzle in six,
-  such as 3-0. They could search for an answer with the player's hinges, but then the places that
-  they've already shown would move more often.
-- **May a corner be pinned to the middle of another piece's side?** "Corners where pieces meet" is
-  read as a corner of both. Allowing it would add rings, and answers.
-- **Are there enough small puzzles?** Three pieces give about two dozen pairs of figures, so those
-  soon come round again. More would take more figures.
+Hints show each piece's place in the outline, and then which hinge to take out or to pin. One press
+gives one hint, however long it's held.
+
+With one hinge or more, a hint begins by saying whether some answer has them all. If one does, the
+places, the next hinge and Answer all come from such an answer. If none does, they come from the
+answer that hints last led to, which at first is the puzzle's own.
+
+Places that have been shown stay put if any answer with the player's hinges allows it. Otherwise as
+few of them move as can, and the hint says that they've moved.
 
 ## What's kept
 
@@ -59,7 +59,10 @@ overflows, panics or runs for ever.
 | Pieces are never mirrored | Wherever a chain is laid, each piece's corners are as far apart as they were, and run the same way round | The same of what's drawn, at any angle |
 | An answer fills both outlines without overlap | In every puzzle and answer, as many pieces wind round each point as the outline does. That's every point whose coordinates are fractions, so no gap is too thin to count. An answer has the player's own chain and angles, and the puzzle's figures | The pieces and figures are simple clockwise polygons, so that this means one piece inside and none outside |
 | Any hinges that do so are accepted | The board gives an answer for any whole chain of the puzzle's pieces whose angles let it fill the second outline. That supposes that each shape, as it lies there, turns clockwise at its top corner | That the shapes do, however they're turned. That the controls can reach those angles, and that the page then says so |
-| A hint is true | It says that hinges can work only if it has an answer that uses them | That it says they can't only when that's so. The search is compared with trying every turn for four pieces, and given hinges that work for each size. The clues that follow, and their wording |
+| A hint is true | It has a verdict exactly when there's a hinge. It says that hinges can work only if it has an answer with them all | That it says they can't only when that's so. The search is compared with trying every turn for four pieces, and with a slow list of every answer for each size. The wording |
+| A hint respects hinges that work | It says to take out a hinge only when it says that they can't work, and it never says that of hinges that fit the answer it's showing | That it finds any other answer with those hinges, as above |
+| Doing what hints say leads to a solve | A hinge to pin joins two pieces that aren't yet joined, and is in an answer with all the player's others. It says to swing only when their hinges are an answer's | That hints get there from any hinges, and that the controls can do as they say |
+| Places stay where they're shown | None moves while the hinges fit the answer that's being shown. A hint says that places have moved exactly when it finds a shown one changed | Telling whether a place has changed, and that as few move as can |
 | Nothing that's kept is lost | Two solutions count as the same exactly when they differ only in which way up they lie. A board that's restored has the puzzle's pieces and the saved hinges and traces, and the saved places if those keep its pins together | That the shelf drops no others, that each move is saved, and that a sound board is restored at all |
 | An address always opens the same puzzle | | Every family of figures, Classic, and 482 addresses of each size are compared with a record. An edit to the search that changed only other addresses would be missed |
 | The two figures differ | | No two that can be paired are alike, even turned or in a mirror |
@@ -72,13 +75,14 @@ Everything else is only tested: that the search finds a puzzle, the count of pie
 all of the controls and drawings. What the search finds and what the shelf loads are checked at run
 time, by the same proved check as the player's answer.
 
-A piece that's let go clicks to a quarter turn, or to a sixth on the triangular grid, so a chain can
-only be closed at those angles, and the proofs speak of no others.
+A hinge needs a corner of both its pieces. A chain may branch, and it counts wherever it's closed. A
+piece that's let go clicks to a quarter turn, or to a sixth on the triangular grid, so a chain can
+only be closed at those angles, and the proofs and the hints speak of no others.
 
 ## The code
 
-- site/src/rules has the exact geometry, the chain, the search for puzzles, and the proved claims.
-  The longer proofs are in its proofs folder.
+- site/src/rules has the exact geometry, the chain, the searches for puzzles and for hints, and the
+  proved claims. The longer proofs are in its proofs folder.
 - site/src/motion has the floats: dragging, springs and a solution's film.
 - site/src has the state (game, hand, camera, collection, drafts, playback) and the views.
 
