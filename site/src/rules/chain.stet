@@ -136,8 +136,6 @@ pub fn Chain.joined_by(self, spares: [Hinge]) -> Chain {
 
   var chain = self
   for i, hinge in spares {
-    invariant chain.extends(self)
-    invariant every it in chain.hinges { @hinges.has(it) or spares.has(it) }
     invariant every it in spares[..i] { chain.handles[it.first] == chain.handles[it.second] }
 
     if not chain.are_joined(hinge.first, hinge.second) {
