@@ -28,8 +28,11 @@ With one hinge or more, a hint begins by saying whether some answer has them all
 places, the next hinge and Answer all come from such an answer. If none does, they come from the
 answer that hints last led to, which at first is the puzzle's own.
 
-Places that have been shown stay put if any answer with the player's hinges allows it. Otherwise as
-few of them move as can, and the hint says that they've moved.
+Places that have been shown move only if the player's hinges work, and no answer with them keeps
+those places. Then as few move as can, and the hint says that they've moved.
+
+A hint should take about a second at most. That's measured by hand: on the hardest of some 45,000
+puzzles of seven pieces, the slowest took 0.4 seconds in Chromium.
 
 ## What's kept
 
