@@ -5,7 +5,9 @@ of another, such as a fish. Pin the pieces into one chain, and swing it from one
 
 - **Pin.** Click a ring to hinge two corners, and click again to take the hinge out.
 - **Swing.** Drag a piece round its pin, or click it to turn it a step. The red piece carries the
-  chain. Loose pieces can be tried in the outline first, but only a whole chain counts.
+  chain.
+- **Or fit first.** Lay the loose pieces in the outline, and pin them there. Only a whole chain
+  counts.
 - **Close.** Once the chain makes the second figure, it loops, and goes on your shelf.
 
 Puzzles have three to seven pieces. The page cuts each one when you ask, by searching for a chain
@@ -19,6 +21,25 @@ It's written in Stet, whose pages are experimental, and has only been tried in C
     stet test           # runs the tests, some of them in Chromium
     stet release        # writes the site to site/dist
 
+## Pinning in the outline
+
+Two pieces match at a point if both count as in the outline, each has a corner there, and those two
+corners meet in the first figure. Each such point has one ring, which works like any other and moves
+no piece. The outline's rings are numbered by themselves, as in "corner 1 of the fish". The first
+figure keeps a faint drawing of each piece that's away.
+
+When all the pieces fit and the chain isn't whole, the sentence under the mat is the first of these
+that applies. A hint or a refusal replaces it until the next move.
+
+1. **It can be hinged,** if the matches link all the pieces. The last hinge then solves the puzzle.
+2. **Nearly,** if they would link with the same cut lines, once some were turned onto their own
+   shape or swapped with others of that shape. It names as few as will do, whatever is pinned. A
+   mirror image is another shape.
+3. **The pattern can't be hinged.**
+
+The menu that asks which pair to pin keeps off those pieces where there's room, and its maps show
+the figure that the ring is in.
+
 ## Hints
 
 Hints show each piece's place in the outline, and then which hinge to take out or to pin. One press
@@ -28,8 +49,12 @@ With one hinge or more, a hint begins by saying whether some answer has them all
 places, the next hinge and Answer all come from such an answer. If none does, they come from the
 answer that hints last led to, which at first is the puzzle's own.
 
-Places that have been shown move only if the player's hinges work, and no answer with them keeps
-those places. Then as few move as can, and the hint says that they've moved.
+Places that have been shown move to suit the player's hinges only if those work, and no answer with
+them keeps those places. Then as few move as can, and the hint says that they've moved.
+
+While the player's fit can be hinged, that fit is the answer, for hints and for Answer. A hint then
+shows no new place and moves no piece, but marks a ring in the outline. Places that have been shown
+move to the fit, and the hint says so if any does.
 
 A hint should take about a second at most. That's measured by hand: on the hardest of some 45,000
 puzzles of seven pieces, the slowest took 0.4 seconds in Chromium.
