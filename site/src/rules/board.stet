@@ -1,6 +1,6 @@
 // The player's chain, where it lies between moves, and the outline that it has to fill.
 import json { Json }
-import ./chain { Chain, Hinge, joins_corners }
+import ./chain { Chain, Hinge, is_shut, joins_corners }
 import ./dissection { Dissection, closes_into }
 import ./grid { Placement, Point }
 import ./links { links_from }
@@ -47,7 +47,7 @@ pub fn Board.is_home(self, piece: Int) -> Bool {
 
 pub fn Board.is_all_home(self) -> Bool { @chain.laid(@placements) == @chain.pieces }
 
-// Hinges go in and come out only between pieces that are at home.
+// The hinges that can go in and come out in the first figure, between pieces that are at home.
 pub fn Board.reachable_hinges(self) -> List<Hinge> {
   claim every hinge: Hinge {
     result.has(hinge)
@@ -55,6 +55,27 @@ pub fn Board.reachable_hinges(self) -> List<Hinge> {
   }
 
   @chain.possible_hinges().filter(hinge => @is_home(hinge.first) and @is_home(hinge.second))
+}
+
+// The hinges that can go in and come out in the outline, where their corners meet again.
+pub fn Board.matches(self) -> List<Hinge> {
+  spec inside = @fitted().map(mark => mark.piece)
+  claim every hinge: Hinge {
+    result.has(hinge)
+      == (joins_corners(hinge, @chain.pieces)
+        and inside.has(hinge.first)
+        and inside.has(hinge.second)
+        and is_shut(@chain.grid, hinge, @placements))
+  }
+
+  fitted = @fitted().map(mark => mark.piece)
+  @chain.shut_hinges(@placements)
+    .filter(hinge => fitted.has(hinge.first) and fitted.has(hinge.second))
+}
+
+// Where the hinge's corner is on the mat, going by its first piece.
+pub fn Board.locate(self, hinge: Hinge) -> Point {
+  @chain.grid.place(hinge.at, @placements[hinge.first])
 }
 
 pub fn Board.toggle(edit self, hinge: Hinge) {
@@ -71,6 +92,9 @@ pub fn Board.toggle(edit self, hinge: Hinge) {
   claim if succeeds and old (@is_home(hinge.first) and @is_home(hinge.second)) {
     @placements == old @placements
   }
+
+  // Nor does anything move for a match.
+  claim if old @matches().has(hinge) { @placements == old @placements }
 
   var chain = @chain
   if chain.hinges.has(hinge) { chain.unpin(hinge) } else { chain.pin(hinge) }

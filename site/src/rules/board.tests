@@ -1,5 +1,6 @@
 import random
 import ./chain { Refusal }
+import ./fits { board_with, every_fit }
 import ./polygon { sketch }
 import ./puzzles { Code }
 
@@ -73,5 +74,61 @@ test "hinges go in and out as they do in a plain list" {
     }
 
     expect board.chain.hinges == model and board.is_all_home()
+  }
+}
+
+test "pieces match only while both are in the outline, at corners that meet in both figures" {
+  var board = dominoes()
+  expect board.matches().is_empty()
+
+  // The second square is swung round their top corner, which puts it above the first.
+  lower = Placement { shift: Point { x: 500, y: 100 } }
+  upper = Placement { turn: 2, shift: Point { x: 700, y: 100 } }
+  board.move_to([lower, upper])
+  expect board.matches() == [top] and board.locate(top) == Point { x: 600, y: 100 }
+
+  // Their corners touch, but they aren't the ones that touch at home.
+  board.move_to([lower, Placement { shift: Point { x: 400 } }])
+  expect board.fitted().size == 2 and board.matches().is_empty()
+
+  // The right corners touch, but the second square is outside, and then on top of the first.
+  for other in [lower, Placement { turn: 1, shift: Point { x: 600 } }] {
+    board.move_to([lower, other])
+    expect board.chain.shut_hinges(board.placements).has(top) and board.matches().is_empty()
+  }
+}
+
+// Compares the corners as they lie with the corners at home, and knows nothing of hinges.
+fn meetings(board: Board) -> List<(Hinge, Point)> {
+  var found = List<(Hinge, Point)>()
+  marks = board.fitted()
+  for one in marks {
+    for other in marks.filter(it => it.piece > one.piece) {
+      for i, point in one.corners {
+        j = other.corners.find(point) else continue
+        at = board.chain.pieces[one.piece][i]
+        if at == board.chain.pieces[other.piece][j] {
+          found.push((Hinge { first: one.piece, second: other.piece, at }, point))
+        }
+      }
+    }
+  }
+
+  found
+}
+
+test "in any fit, whole or in part, the matches are where corners meet again, and move nothing" {
+  set_time_limit(120s)
+  puzzle = Code.fresh(each(3..=7), each(0..2)).build()
+  var rng = random.new(1)
+  for fit in rng.sample(every_fit(puzzle), 12) {
+    var board = board_with(puzzle, fit)
+    board.move_to(board.placements.map(it => if rng.chance(0.15) { Placement {} } else { it }))
+    (placements, matches) = (copy board.placements, board.matches())
+    expect Set.of(matches.map(hinge => (hinge, board.locate(hinge)))) == Set.of(meetings(board))
+    for hinge in matches + matches {
+      board.toggle(hinge) catch :already_joined { continue }
+      expect board.placements == placements and board.matches() == matches
+    }
   }
 }

@@ -221,7 +221,16 @@ pub fn Chain.would_tear(self, hinge: Hinge, placements: [Placement]) -> Bool {
   @grid.place(hinge.at, placements[hinge.first]) != @grid.place(hinge.at, placements[hinge.second])
 }
 
-spec fn is_shut(grid: Grid, hinge: Hinge, placements: [Placement]) -> Bool {
+// Every hinge whose two corners would still meet, if the pieces were laid like this.
+pub fn Chain.shut_hinges(self, placements: [Placement]) -> List<Hinge> {
+  claim every hinge: Hinge {
+    result.has(hinge) == (joins_corners(hinge, @pieces) and is_shut(@grid, hinge, placements))
+  }
+
+  @possible_hinges().filter(hinge => not @would_tear(hinge, placements))
+}
+
+pub spec fn is_shut(grid: Grid, hinge: Hinge, placements: [Placement]) -> Bool {
   grid.landing(hinge.at, placements[hinge.first])
     == grid.landing(hinge.at, placements[hinge.second])
 }
