@@ -1,9 +1,13 @@
 // Steps that the page tests share, and ways to read the drawings back.
+import math { tau }
 import test_tabs { BrowserTab, css, open_tab, role, wait }
 import ./drawing { paint, pair_name }
-import ./motion/vector { Vector, rounded }
+import ./motion/vector { Vector, drawn, rounded }
 import ./rules/dissection { Dissection }
+import ./rules/fits { fits_with }
+import ./rules/grid { Placement, cell_side }
 import ./rules/links { links_from }
+import ./rules/puzzles { Code }
 
 pub fn number(text: Str?) -> F64 { (text else "").to_float() else panic("that isn't a number") }
 
@@ -80,4 +84,60 @@ pub fn solve(tab: BrowserTab, solution: Dissection) {
       tab.press_in("The {paint(link.child).name} piece", "enter")
     }
   }
+}
+
+pub fn sentence(tab: BrowserTab) -> Text { tab.texts(css(".bench [role=status]"))[0] }
+
+pub fn puzzle_at(code: Str) -> Dissection {
+  (Code.parse(code) else panic("that isn't a puzzle")).build()
+}
+
+// Moves a loose piece to this placement in the outline, by keyboard, from wherever it is.
+pub fn lay_piece(tab: BrowserTab, puzzle: Dissection, piece: Int, placement: Placement) {
+  (grid, color) = (puzzle.chain.grid, paint(piece).name)
+  wanted = drawn(grid, grid.place_all(puzzle.chain.pieces[piece], placement))
+  wait(2s)
+  shape = exact_corners(tab, ".mat .piece.{color}")
+  angle = (wanted[1] - wanted[0]).angle() - (shape[1] - shape[0]).angle()
+  tab.focus("The {color} piece")
+  for _ in 0..rounded(angle / tau * F64(grid.steps)).floor_mod(grid.steps) { tab.press("enter") }
+  wait(2s)
+  shift = exact_corners(tab, ".second-figure")[0] - Vector.of(grid, puzzle.second.outline[0])
+  gap = (wanted[0] + shift - exact_corners(tab, ".mat .piece.{color}")[0]).on_grid(grid, cell_side)
+  for _ in 0..gap.x.abs() / cell_side {
+    tab.press(if gap.x > 0 { "right" } else { "left" })
+  }
+
+  for _ in 0..gap.y.abs() / cell_side {
+    tab.press(if gap.y > 0 { "down" } else { "up" })
+  }
+}
+
+pub fn lay_fit(tab: BrowserTab, puzzle: Dissection, fit: [Placement]) {
+  for piece, placement in fit { lay_piece(tab, puzzle, piece, placement) }
+}
+
+// Fills the outline with the loose pieces, each turned right by these many steps from how it
+// starts.
+pub fn lay(tab: BrowserTab, code: Str, turns: [Int]) {
+  puzzle = puzzle_at(code)
+  [fit] = fits_with(puzzle, turns) else panic("those turns don't give just one fit")
+  lay_fit(tab, puzzle, fit)
+}
+
+pub fn open_slowly(code: Str) -> BrowserTab {
+  tab = open_tab("/?puzzle={code}")
+  tab.set_frame_rate(10)
+  tab
+}
+
+// The labels of the rings in the outline.
+pub fn outline_rings(tab: BrowserTab) -> List<Text> {
+  ending = " of the {tab.texts(css(".caption"))[1]}"
+  List
+    .filled_by(
+      tab.count(css(".socket")),
+      i => tab.name_of(css(".socket:nth-child({i + 1} of .socket)")),
+    )
+    .filter(label => label.ends_with(ending))
 }

@@ -6,9 +6,22 @@ import ./motion/vector { Bounds, Vector, drawn }
 import ./rules/chain { Hinge }
 import ./rules/grid { Point, cell_side }
 
-live sockets = game.board.reachable_hinges()
-  .sorted_by(hinge => (hinge.at.y, hinge.at.x))
-  .group_by(hinge => hinge.at)
+// A ring, where it is on the mat, and the hinges that could go there.
+data Socket { at: Point, name: Text, hinges: List<Hinge> }
+
+live sockets = sockets_for(game.board.reachable_hinges(), "")
+  + sockets_for(game.board.matches(), " of the {game.puzzle.second.name}")
+
+// Each figure's rings are numbered from its top.
+fn sockets_for(hinges: [Hinge], ending: Str) -> List<Socket> {
+  points =
+    Set.of(hinges.map(hinge => game.board.locate(hinge))).keys().sorted_by(at => (at.y, at.x))
+  List.filled_by(points.size, i => Socket {
+    at: points[i],
+    name: "corner {i + 1}{ending}",
+    hinges: hinges.filter(hinge => game.board.locate(hinge) == points[i]),
+  })
+}
 
 // Where three or more corners meet, a menu asks which two to pin.
 var asking: Point? = none
@@ -20,8 +33,8 @@ task close_stale_menu {
   @asking = none
 }
 
-fn press(at: Point) {
-  if @sockets.get(at) is some([only]) { game.toggle(only) } else { @asking = at }
+fn press(socket: Socket) {
+  if socket.hinges is [only] { game.toggle(only) } else { @asking = socket.at }
 }
 
 fn describe(hinge: Hinge) -> Text {
@@ -31,15 +44,15 @@ fn describe(hinge: Hinge) -> Text {
 
 // A ring takes presses from a little way round it, but only up to halfway to the next ring.
 fn room_round(at: Point) -> F64 {
-  gaps = @sockets.keys()
-    .filter(other => other != at)
-    .map(other => Vector.of(game.board.chain.grid, other.minus(at)).length())
+  gaps = @sockets
+    .filter(other => other.at != at)
+    .map(other => Vector.of(game.board.chain.grid, other.at.minus(at)).length())
   (gaps.min() else F64(cell_side)) / 2.0
 }
 
 pub view Sockets() {
-  for i, at in @sockets.keys() key "{at.x} {at.y}" {
-    hinges = @sockets.get(at) else continue
+  for socket in @sockets key "{socket.at.x} {socket.at.y}" {
+    Socket { at, name, hinges } = socket
     place = Vector.of(game.board.chain.grid, at)
     room = room_round(at)
     purpose = if hinges is [only] { describe(only) } else { "Choose pieces to pin" }
@@ -49,11 +62,11 @@ pub view Sockets() {
       class.used={hinges.any(hinge => game.board.chain.hinges.has(hinge))}
       role="button"
       tabindex="0"
-      aria-label="{purpose} at corner {i + 1}"
+      aria-label="{purpose} at {name}"
       aria-haspopup={if hinges.size > 1 { "menu" }}
-      on.click={press(at)}
-      on.keydown.enter.prevent={press(at)}
-      on.keydown.space.prevent={press(at)}
+      on.click={press(socket)}
+      on.keydown.enter.prevent={press(socket)}
+      on.keydown.space.prevent={press(socket)}
     >
       <circle class="reach" cx={place.x} cy={place.y} r={min(28.0, room)} style.--room="{room}px"/>
       <circle class="ring" cx={place.x} cy={place.y} r="11"/>
@@ -63,7 +76,7 @@ pub view Sockets() {
 
 pub view PairMenu() {
   at = @asking else return
-  hinges = @sockets.get(at) else return
+  socket = @sockets.first_where(it => it.at == at) else return
   chain = game.board.chain
 
   <menus.ContextMenu
@@ -71,7 +84,7 @@ pub view PairMenu() {
     popup_label="Which two pieces?"
     on.close={@asking = none}
   >
-    for hinge in hinges key "{hinge.first} {hinge.second}" {
+    for hinge in socket.hinges key "{hinge.first} {hinge.second}" {
       would_make_ring = chain.are_joined(hinge.first, hinge.second) and not chain.hinges.has(hinge)
       <menus.MenuItem disabled={would_make_ring} on.click={game.toggle(hinge)}>
         <Pair hinge={hinge}/>

@@ -1,0 +1,167 @@
+// Fitting the loose pieces into the outline first, and pinning them there.
+import test_tabs { BrowserTab, css, open_tab, role, wait }
+import ./drawing { paint }
+import ./motion/rig { mean }
+import ./playing {
+  corners, drag, exact_corners, lay, lay_fit, lay_piece, number, open_slowly, outline_rings,
+  puzzle_at, sentence,
+}
+import ./motion/vector { rounded }
+import ./rules/fits { fits_with }
+
+with test_tabs
+
+fn pieces(tab: BrowserTab) -> List<List<(Int, Int)>> {
+  wait(3s)
+  List.filled_by(tab.count(css(".mat .piece")), it => corners(tab, ".mat .piece.{paint(it).name}"))
+}
+
+fn middle(tab: BrowserTab, circle: Str) -> (Int, Int) {
+  (
+    rounded(number(tab.attribute(css(circle), "cx"))),
+    rounded(number(tab.attribute(css(circle), "cy"))),
+  )
+}
+
+// Where these corners of an untouched board are.
+fn corners_numbered(tab: BrowserTab, numbers: [Int]) -> List<(Int, Int)> {
+  numbers.map(corner => middle(tab, "[aria-label$='at corner {corner}'] .ring"))
+}
+
+fn pins(tab: BrowserTab) -> List<(Int, Int)> {
+  List.filled_by(
+    tab.count(css(".mat .hinge")),
+    i => middle(tab, ".mat .hinge:nth-child({i + 1} of .hinge) .pin"),
+  )
+}
+
+test "rings appear in the outline as pieces match, and pinning them solves the puzzle" {
+  (tab, puzzle) = (open_slowly("3-34"), puzzle_at("3-34"))
+  expected = corners_numbered(tab, [1, 4])
+  fit = fits_with(puzzle, [3, 1, 3])[0]
+  lay_piece(tab, puzzle, 0, fit[0])
+  expect outline_rings(tab).is_empty()
+  lay_piece(tab, puzzle, 1, fit[1])
+  expect outline_rings(tab) == ["Pin red and yellow at corner 1 of the fish"]
+  lay_piece(tab, puzzle, 2, fit[2])
+  expect tab.count(css(".socket")) == 2
+  tab.click("Pin red and yellow at corner 2 of the fish")
+  tab.click("Pin yellow and blue at corner 1 of the fish")
+  expect sentence(tab) == "Solved! The heart swings into the fish."
+  expect tab.count(css(".shelf li")) == 1
+  wait(5.6s)
+  expect pins(tab) == expected
+}
+
+test "a hinge that's pinned in the outline is an ordinary one, and is kept with the board" {
+  tab = open_slowly("3-34")
+  first_corner = corners_numbered(tab, [1])
+  lay(tab, "3-34", [3, 1, 3])
+  tab.click("Pin red and yellow at corner 2 of the fish")
+  rings: List<Text> = [
+    "Pin yellow and blue at corner 1 of the fish",
+    "Unpin red and yellow at corner 2 of the fish",
+  ]
+  for is_tall in [false, true] {
+    if is_tall { tab.resize(390, 800) } else { tab.reload() }
+    expect tab.count(css(".adrift")) == 0 and outline_rings(tab) == rings
+    expect tab.is_visible("1 of 2 hinges")
+  }
+
+  fit = pieces(tab)
+  tab.click("Back to pinning")
+  wait(3s)
+  expect pins(tab) == first_corner and outline_rings(tab).is_empty()
+  expect tab.is_visible("Unpin red and yellow at corner 1")
+  tab.click("Undo")
+  expect pieces(tab) == fit and outline_rings(tab) == rings
+  tab.click(rings[1])
+  expect tab.is_visible("0 of 2 hinges") and pieces(tab) == fit
+  tab.click("Undo")
+  expect tab.is_visible("1 of 2 hinges") and pieces(tab) == fit
+}
+
+test "each figure has its own rings, while some pieces are in one and some in the other" {
+  (tab, puzzle) = (open_slowly("4-23"), puzzle_at("4-23"))
+  fit = fits_with(puzzle, [3, 0, 0, 2])[0]
+  for piece in [0, 2] { lay_piece(tab, puzzle, piece, fit[piece]) }
+  tab.press_in("Pin red and blue at corner 1 of the arrow", "space")
+  tab.click("Pin yellow and green at corner 1")
+  expect tab.is_visible("2 of 3 hinges") and tab.has_text(role(:status), "2 of 4 in the arrow.")
+}
+
+test "pinning all the rings of a fit that doesn't link solves nothing" {
+  tab = open_slowly("4-23")
+  lay(tab, "4-23", [3, 0, 0, 2])
+  rings = outline_rings(tab)
+  expect rings == [
+    "Pin red and blue at corner 1 of the arrow",
+    "Pin yellow and green at corner 2 of the arrow",
+  ]
+  for ring in rings { tab.click(ring) }
+  expect tab.is_visible("2 of 3 hinges") and tab.count(css(".shelf li")) == 0
+}
+
+// Red and yellow share the edge that they share in the anvil.
+fn lay_anvil(tab: BrowserTab, turns: [Int]) {
+  puzzle = puzzle_at("4-1")
+  lay_fit(tab, puzzle, fits_with(puzzle, turns).filter(fit => fit[0] == fit[1])[0])
+}
+
+test "a ring in the outline refuses pieces that are already joined" {
+  tab = open_slowly("4-1")
+  lay_anvil(tab, [0, 0, 1, 3])
+  rings = outline_rings(tab)
+  twins = rings.filter(ring => ring.starts_with("Pin red and yellow"))
+  expect rings.size == 4 and twins.size == 2
+  for ring in twins { tab.click(ring) }
+  expect sentence(tab)
+    == "The red and yellow pieces are already joined. Click a hinge to take it out first."
+  for ring in rings.filter(it => not twins.has(it)) { tab.click(ring) }
+  expect sentence(tab).starts_with("Solved!")
+}
+
+test "a ring where three pieces match asks which pair, and any two solve it by keyboard" {
+  set_time_limit(240s)
+  (first, second) = each((0, 1), (0, 2), (1, 0), (1, 2), (2, 0), (2, 1))
+  tab = open_slowly("3-51")
+  lay(tab, "3-51", [5, 1, 3])
+  ring = "Choose pieces to pin at corner 1 of the crab"
+  expect outline_rings(tab) == [ring]
+  tab.press("tab")
+  for choice in [first, second] {
+    expect tab.is_focused(ring)
+    tab.press("enter")
+    expect tab.texts(role(:menuitem)).map(it => it.cut(' ').1 else "")
+      == ["red and yellow", "red and blue", "yellow and blue"]
+    tab.press("home")
+    for _ in 0..choice { tab.press("down") }
+    tab.press("enter")
+  }
+
+  expect sentence(tab) == "Solved! The trapezoid swings into the crab."
+}
+
+test "Dudeney's pieces can be dragged onto their colors, and any three of the four rings solve it" {
+  set_time_limit(240s)
+  skipped = each(0..4)
+  tab = open_slowly("classic")
+  for _ in 0..4 { tab.click("Hint") }
+  for color in ["yellow", "yellow", "blue", "blue"] { tab.press_in("The {color} piece", "enter") }
+  for color in ["red", "yellow", "blue", "green"] {
+    wait(2s)
+    (from, to) =
+      (mean(exact_corners(tab, ".mat .piece.{color}")), mean(exact_corners(tab, ".hinted.{color}")))
+    drag(tab, (from.x, from.y), (to.x + 9.0, to.y - 7.0))
+  }
+
+  // Red, yellow and blue meet at the triangle's own three corners, which are apart in it.
+  shapes = pieces(tab)
+  [meeting] =
+    shapes[0].filter(it => shapes[1].has(it) and shapes[2].has(it)) else panic("they don't meet")
+  rings = outline_rings(tab)
+  expect rings.size == 4
+  expect rings.all(ring => middle(tab, "[aria-label='{ring}'] .ring") != meeting)
+  for ring in rings.filter(it => it != rings[skipped]) { tab.click(ring) }
+  expect sentence(tab) == "Solved! The triangle swings into the square."
+}
