@@ -1,14 +1,14 @@
 // The places in an outline where each piece might lie in an answer.
 import ./chain { Chain }
 import ./grid { Placement, Point }
-import ./polygon { Polygon, first_corner }
+import ./polygon { Polygon, fills, first_corner }
 import ./room { samples }
 
 // A piece as it lies inside the outline.
 pub type Berth {
   pub readonly placement: Placement,
   pub readonly corners: Polygon,
-  // A bit for each of the outline's sample points, which is set if the piece covers it.
+  // A bit for each of the outline's sample points or parts, which is set if the piece covers it.
   footprint: List<u32>,
 }
 
@@ -69,4 +69,23 @@ fn footprint_of(shape: [Point], numbers: Map<Point, Int>) -> List<u32>? {
   }
 
   words
+}
+
+// The ways that each piece can cover just one of the parts that an outline has been cut into.
+pub fn berths_on(parts: [Polygon], chain: Chain) -> List<List<Frozen<Berth>>> {
+  chain.pieces.map(piece => {
+    var berths = List<Frozen<Berth>>()
+    for turn in 0..chain.grid.steps {
+      top = first_corner(chain.grid.place_all(piece, Placement { turn }))
+      for number, part in parts {
+        placement = Placement { turn, shift: first_corner(part).minus(top) }
+        corners = chain.grid.place_all(piece, placement)
+        if fills([corners], part) {
+          berths.push(Frozen.of(Berth { placement, corners, footprint: [u32(1) << number] }))
+        }
+      }
+    }
+
+    berths
+  })
 }

@@ -131,6 +131,33 @@ pub fn Dissection.adopting(self, chain: Chain) -> Dissection? {
   Dissection { ..self, chain: whole }
 }
 
+// An answer with every piece laid like this, which has all of that chain's hinges.
+pub fn Dissection.refitted(self, chain: Chain, closing: [Placement]) -> Dissection? {
+  require chain.pieces == @chain.pieces and closing.size == chain.pieces.size
+  claim if result is some(found) {
+    found.chain.extends(chain)
+      and found.is_made_of(found.chain, @first, @second)
+      and found.closing == closing
+  }
+
+  // If any hinges would do, it finds some.
+  claim every other: Chain {
+    if other.pieces == chain.pieces
+        and other.grid == chain.grid
+        and other.is_whole()
+        and other.holds(closing)
+        and chain.holds(closing)
+        and is_covered_once(chain.laid(closing), @second.outline) {
+      result is not none
+    }
+  }
+
+  if chain.hinges.any(hinge => chain.would_tear(hinge, closing)) { return none }
+  whole = chain.joined_by(chain.shut_hinges(closing))
+  if not whole.is_whole() or not fills(whole.laid(closing), @second.outline) { return none }
+  Dissection { ..self, chain: whole, closing: closing.list() }
+}
+
 // Whether the piece would cover the same ground if it were laid like this. It may have turned onto
 // its own shape.
 pub fn Dissection.keeps_place(self, piece: Int, placement: Placement) -> Bool {

@@ -1,9 +1,10 @@
 // Finds out whether some answer has all of the player's hinges, so that a hint never talks them out
-// of ones that work.
-import ./berths { Berth, berths_in }
+// of ones that work, and whether some answer has the same cut lines as their fit.
+import ./berths { Berth, berths_in, berths_on }
 import ./chain { Chain, Hinge }
 import ./dissection { Dissection }
 import ./grid { Placement }
+import ./polygon { Polygon }
 
 // The berths that are still open to each piece. One that has been laid has just one.
 type Options = List<List<Frozen<Berth>>>
@@ -25,6 +26,18 @@ pub fn close(chain: Chain, puzzle: Dissection, pieces_shown: Int = 0) -> Dissect
   }
 
   none
+}
+
+// Every way to lay a piece on each of these parts so that they could be hinged, whatever is pinned
+// now.
+pub fn closings_on(parts: [Polygon], chain: Chain) -> List<List<Placement>> {
+  pieces = List.filled_by(chain.pieces.size, piece => piece)
+  closings(
+    Chain(chain.grid, chain.pieces),
+    berths_on(parts, chain),
+    pieces,
+    chain.possible_hinges(),
+  )
 }
 
 // Every way to lay the unlaid pieces that tears none of the chain's hinges, and leaves enough of
