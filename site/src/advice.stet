@@ -2,6 +2,7 @@
 import ./drawing { paint, pair_name }
 import ./game
 import ./playback
+import ./rules/fit { Fit }
 import ./rules/hints { Clue, Hint, Verdict }
 
 pub fn advice() -> Text {
@@ -47,14 +48,27 @@ fn on_clue(clue: Clue) -> Text {
 }
 
 fn on_pinning() -> Text {
+  if game.fit is some(fit) { return on_fit(fit) }
   target = game.puzzle.second.name
   if game.board.is_all_home() {
     "Click a ring to pin two corners that will still touch in the {target}. Not sure? Drag a piece over and try it."
-  } else if game.fitted.size == game.board.chain.pieces.size {
-    "They all fit, but only one chain counts. Go back, and pin corners that touch in both figures."
   } else {
     "{progress()} Loose pieces are just for trying. Click one to turn it."
   }
+}
+
+fn on_fit(fit: Fit) -> Text {
+  match fit {
+    :can_be_hinged(_) => "This fit can be hinged. Click its rings to make one chain."
+    :nearly([only]) => "Nearly. Keep this pattern, and turn {paint(only).name}."
+    :nearly(pieces) => "Nearly. Keep this pattern, and turn or swap {color_list(pieces)}."
+    :cannot_be_hinged => "This pattern can't be hinged. Try another."
+  }
+}
+
+fn color_list(pieces: [Int]) -> Text {
+  names: List<Text> = pieces.map(piece => paint(piece).name)
+  "{names[..names.size - 1].join(", ")} and {names[names.size - 1]}"
 }
 
 fn on_swinging() -> Text {

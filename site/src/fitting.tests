@@ -11,6 +11,9 @@ import ./rules/fits { fits_with }
 
 with test_tabs
 
+const can_be_hinged = "This fit can be hinged. Click its rings to make one chain."
+const cannot_be_hinged = "This pattern can't be hinged. Try another."
+
 fn pieces(tab: BrowserTab) -> List<List<(Int, Int)>> {
   wait(3s)
   List.filled_by(tab.count(css(".mat .piece")), it => corners(tab, ".mat .piece.{paint(it).name}"))
@@ -44,7 +47,7 @@ test "rings appear in the outline as pieces match, and pinning them solves the p
   lay_piece(tab, puzzle, 1, fit[1])
   expect outline_rings(tab) == ["Pin red and yellow at corner 1 of the fish"]
   lay_piece(tab, puzzle, 2, fit[2])
-  expect tab.count(css(".socket")) == 2
+  expect tab.count(css(".socket")) == 2 and sentence(tab) == can_be_hinged
   tab.click("Pin red and yellow at corner 2 of the fish")
   tab.click("Pin yellow and blue at corner 1 of the fish")
   expect sentence(tab) == "Solved! The heart swings into the fish."
@@ -65,7 +68,7 @@ test "a hinge that's pinned in the outline is an ordinary one, and is kept with 
   for is_tall in [false, true] {
     if is_tall { tab.resize(390, 800) } else { tab.reload() }
     expect tab.count(css(".adrift")) == 0 and outline_rings(tab) == rings
-    expect tab.is_visible("1 of 2 hinges")
+    expect tab.is_visible("1 of 2 hinges") and sentence(tab) == can_be_hinged
   }
 
   fit = pieces(tab)
@@ -98,7 +101,9 @@ test "pinning all the rings of a fit that doesn't link solves nothing" {
     "Pin red and blue at corner 1 of the arrow",
     "Pin yellow and green at corner 2 of the arrow",
   ]
+  expect sentence(tab) == cannot_be_hinged
   for ring in rings { tab.click(ring) }
+  expect sentence(tab) == cannot_be_hinged
   expect tab.is_visible("2 of 3 hinges") and tab.count(css(".shelf li")) == 0
 }
 
@@ -108,8 +113,10 @@ fn lay_anvil(tab: BrowserTab, turns: [Int]) {
   lay_fit(tab, puzzle, fits_with(puzzle, turns).filter(fit => fit[0] == fit[1])[0])
 }
 
-test "a ring in the outline refuses pieces that are already joined" {
+test "two pieces can be swapped as the verdict says, and then a ring refuses pieces that are joined" {
   tab = open_slowly("4-1")
+  lay_anvil(tab, [0, 0, 3, 1])
+  expect sentence(tab) == "Nearly. Keep this pattern, and turn or swap blue and green."
   lay_anvil(tab, [0, 0, 1, 3])
   rings = outline_rings(tab)
   twins = rings.filter(ring => ring.starts_with("Pin red and yellow"))
@@ -117,7 +124,10 @@ test "a ring in the outline refuses pieces that are already joined" {
   for ring in twins { tab.click(ring) }
   expect sentence(tab)
     == "The red and yellow pieces are already joined. Click a hinge to take it out first."
-  for ring in rings.filter(it => not twins.has(it)) { tab.click(ring) }
+  others = rings.filter(it => not twins.has(it))
+  tab.click(others[0])
+  expect sentence(tab) == can_be_hinged
+  tab.click(others[1])
   expect sentence(tab).starts_with("Solved!")
 }
 
@@ -125,6 +135,9 @@ test "a ring where three pieces match asks which pair, and any two solve it by k
   set_time_limit(240s)
   (first, second) = each((0, 1), (0, 2), (1, 0), (1, 2), (2, 0), (2, 1))
   tab = open_slowly("3-51")
+  lay(tab, "3-51", [5, 1, 0])
+  expect outline_rings(tab) == ["Pin red and yellow at corner 1 of the crab"]
+  expect sentence(tab) == "Nearly. Keep this pattern, and turn blue."
   lay(tab, "3-51", [5, 1, 3])
   ring = "Choose pieces to pin at corner 1 of the crab"
   expect outline_rings(tab) == [ring]
@@ -164,4 +177,28 @@ test "Dudeney's pieces can be dragged onto their colors, and any three of the fo
   expect rings.all(ring => middle(tab, "[aria-label='{ring}'] .ring") != meeting)
   for ring in rings.filter(it => it != rings[skipped]) { tab.click(ring) }
   expect sentence(tab) == "Solved! The triangle swings into the square."
+}
+
+test "a fit with no ring can be one turn from a solve" {
+  tab = open_slowly("3-0")
+  lay(tab, "3-0", [0, 0, 0])
+  expect outline_rings(tab).is_empty()
+    and sentence(tab) == "Nearly. Keep this pattern, and turn red."
+  lay(tab, "3-0", [3, 0, 0])
+  expect outline_rings(tab).size == 2 and sentence(tab) == can_be_hinged
+}
+
+test "several pieces to turn or swap are listed in the order of their colors" {
+  (tab, puzzle) = (open_slowly("7-126"), puzzle_at("7-126"))
+
+  // The last three are squares, and each is turned halfway round where it lies.
+  var fit = copy puzzle.closing
+  for piece in 4..7 {
+    opposite = puzzle.chain.laid(puzzle.closing)[piece][2]
+    fit[piece] =
+      puzzle.chain.grid.taking(puzzle.chain.pieces[piece][0], opposite, fit[piece].turn + 2)
+  }
+
+  lay_fit(tab, puzzle, fit)
+  expect sentence(tab) == "Nearly. Keep this pattern, and turn or swap purple, white and pink."
 }

@@ -9,6 +9,7 @@ import ./playback
 import ./rules/board { Board, Mark }
 import ./rules/chain { Chain, Hinge }
 import ./rules/dissection { Dissection }
+import ./rules/fit { judge }
 import ./rules/grid { Placement }
 import ./rules/hints { Guide, Hint }
 import ./rules/polygon { slid }
@@ -42,6 +43,7 @@ tested claim @ending is not none or @board.answer(@puzzle) is none
 pub live rig = Rig(@board.chain)
 pub live can_take_back = @ending is none and @history.can_undo()
 pub live fitted = @board.fitted()
+pub live fit = judge(@board, @puzzle)
 pub live scene = scene_bounds(@puzzle, @board.outline)
 
 // The places in the outline that hints have given away.

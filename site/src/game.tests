@@ -47,7 +47,7 @@ test "a full outline doesn't count while a piece is loose" {
   tab.click("Pin red and yellow at corner 1")
   swing_into_fish(tab)
   for key in ["enter", "up", "right", "right", "right", "right"] { tab.press(key) }
-  expect tab.has_text(role(:status), "They all fit, but only one chain counts.")
+  expect tab.is_visible("This fit can be hinged. Click its rings to make one chain.")
 }
 
 test "Undo takes back turns and hinges, one at a time" {
