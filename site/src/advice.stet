@@ -26,7 +26,8 @@ fn on_ending(is_revealed: Bool) -> Text {
 }
 
 fn on_hint(hint: Hint) -> Text {
-  notice = if hint.has_moved_places { "The places have moved to suit your hinges. " } else { "" }
+  reason = if hint.is_about_fit { "fit" } else { "hinges" }
+  notice = if hint.has_moved_places { "The places have moved to suit your {reason}. " } else { "" }
   on_verdict(hint.verdict) + notice + on_clue(hint.clue)
 }
 

@@ -179,13 +179,20 @@ test "Dudeney's pieces can be dragged onto their colors, and any three of the fo
   expect sentence(tab) == "Solved! The triangle swings into the square."
 }
 
-test "a fit with no ring can be one turn from a solve" {
+test "a fit with no ring can be one turn from a solve, which Answer then shows" {
   tab = open_slowly("3-0")
+  expected = corners_numbered(tab, [3, 1])
   lay(tab, "3-0", [0, 0, 0])
   expect outline_rings(tab).is_empty()
     and sentence(tab) == "Nearly. Keep this pattern, and turn red."
   lay(tab, "3-0", [3, 0, 0])
   expect outline_rings(tab).size == 2 and sentence(tab) == can_be_hinged
+  fit = pieces(tab)
+  tab.click("Answer")
+  wait(1.4s)
+  expect pins(tab) == expected
+  wait(1s)
+  expect pieces(tab) == fit and tab.count(css(".shelf li")) == 0
 }
 
 test "several pieces to turn or swap are listed in the order of their colors" {
@@ -201,4 +208,57 @@ test "several pieces to turn or swap are listed in the order of their colors" {
 
   lay_fit(tab, puzzle, fit)
   expect sentence(tab) == "Nearly. Keep this pattern, and turn or swap purple, white and pink."
+}
+
+fn marked_ring(tab: BrowserTab) -> Text {
+  outline_rings(tab)
+      .first_where(ring => middle(tab, "[aria-label='{ring}'] .ring") == middle(tab, ".beacon"))
+    else panic("the mark isn't on a ring in the outline")
+}
+
+test "hints move their places to a fit that can be hinged, and mark its rings" {
+  tab = open_slowly("3-0")
+  for _ in 0..3 { tab.click("Hint") }
+  lay(tab, "3-0", [3, 0, 0])
+  fit = pieces(tab)
+  tab.click("Hint")
+  expect sentence(tab)
+    == "The places have moved to suit your fit. Pin red and yellow at the marked corner."
+  expect pieces(tab) == fit
+  expect ["red", "yellow", "blue"].map(color => corners(tab, ".hinted.{color}")) == fit
+  expect marked_ring(tab).starts_with("Pin red and yellow")
+  tab.click(marked_ring(tab))
+  expect sentence(tab) == can_be_hinged
+  tab.click("Hint")
+  expect sentence(tab) == "Your hinges can make the ribbon. Pin red and blue at the marked corner."
+  tab.resize(390, 800)
+  tab.click(marked_ring(tab))
+  expect sentence(tab).starts_with("Solved!")
+}
+
+test "a hint about a fit shows no place, and isn't a step of Undo" {
+  tab = open_slowly("3-34")
+  lay(tab, "3-34", [3, 1, 3])
+  tab.reload()
+  for _ in 0..4 {
+    tab.click("Hint")
+    expect sentence(tab) == "Pin red and yellow at the marked corner."
+  }
+
+  expect tab.count(css(".hinted")) == 0 and tab.is_disabled("Undo")
+  tab.click("Back to pinning")
+  tab.click("Hint")
+  expect sentence(tab) == "The outline now shows a place for the red piece."
+}
+
+test "with a fit that can't be hinged as it lies, hints show places and then go back to pinning" {
+  tab = open_slowly("3-0")
+  lay(tab, "3-0", [0, 0, 0])
+  for color in ["red", "yellow", "blue"] {
+    tab.click("Hint")
+    expect sentence(tab) == "The outline now shows a place for the {color} piece."
+  }
+
+  tab.click("Hint")
+  expect sentence(tab).starts_with("Pin ") and tab.is_disabled("Back to pinning")
 }

@@ -108,7 +108,7 @@ view Beacon() {
   some(:hint(hint)) = game.remark else return
 
   if hint.clue is :pin(hinge) | :unpin(hinge) {
-    place = Vector.of(@grid, hinge.at)
+    place = Vector.of(@grid, game.board.locate(hinge))
     <circle class="beacon" cx={place.x} cy={place.y} r="30"/>
   }
 }

@@ -11,11 +11,21 @@ pub type Fit = can_be_hinged(Dissection) | nearly(pieces: List<Int>) | cannot_be
 pub fn judge(board: Board, puzzle: Dissection) -> Fit? {
   require board.chain.pieces == puzzle.chain.pieces
 
-  chain = board.chain
-  if chain.is_whole() or board.fitted().size < chain.pieces.size { return none }
-  closing = closing_of(board, puzzle)
-  if puzzle.refitted(chain, closing) is some(answer) { return Fit.can_be_hinged(answer) }
-  Fit.nearly(fewest_to_change(puzzle, closing) else return Fit.cannot_be_hinged)
+  if not is_fit(board) { return none }
+  if hinged(board, puzzle) is some(answer) { return Fit.can_be_hinged(answer) }
+  Fit.nearly(fewest_to_change(puzzle, closing_of(board, puzzle)) else return Fit.cannot_be_hinged)
+}
+
+fn is_fit(board: Board) -> Bool {
+  not board.chain.is_whole() and board.fitted().size == board.chain.pieces.size
+}
+
+// The answer that has the player's fit and all of their hinges, if the fit can be hinged.
+pub fn hinged(board: Board, puzzle: Dissection) -> Dissection? {
+  require board.chain.pieces == puzzle.chain.pieces
+
+  if not is_fit(board) { return none }
+  puzzle.refitted(board.chain, closing_of(board, puzzle))
 }
 
 // Where the pieces would be, if the outline were where the puzzle has it.

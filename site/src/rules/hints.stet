@@ -1,6 +1,8 @@
 // Hints show where each piece goes, and after that which hinges to change.
+import ./board { Board }
 import ./chain { Chain, Hinge, joins_all_is_whole }
 import ./dissection { Dissection }
+import ./fit { hinged }
 import ./solver
 
 pub type Clue = place(piece: Int) | unpin(Hinge) | pin(Hinge) | swing
@@ -8,7 +10,12 @@ pub type Clue = place(piece: Int) | unpin(Hinge) | pin(Hinge) | swing
 // Whether some answer has all of the player's hinges.
 pub type Verdict = no_hinges | can_close | cannot_close
 
-pub data Hint { verdict: Verdict, has_moved_places: Bool = false, clue: Clue }
+pub data Hint {
+  verdict: Verdict,
+  has_moved_places: Bool = false,
+  clue: Clue,
+  is_about_fit: Bool = false,
+}
 
 pub type Guide { pub readonly solution: Dissection, pub readonly pieces_shown: Int = 0 }
   // Hints are always about the puzzle's own figures.
@@ -81,6 +88,28 @@ pub fn Guide.hint(edit self, chain: Chain) -> Hint {
 
   @pieces_shown += 1
   Hint { verdict, has_moved_places, clue: :place(@pieces_shown - 1) }
+}
+
+// Switches to the player's own fit, if that can be hinged.
+pub fn Guide.follow_fit(edit self, board: Board) -> Bool {
+  require board.chain.pieces == @solution.chain.pieces
+
+  @solution = hinged(board, @solution) else return false
+  true
+}
+
+// While the player's fit can be hinged, they need no more places, and only a ring to pin.
+pub fn Guide.hint_about_fit(edit self, board: Board) -> Hint? {
+  require board.chain.pieces == @solution.chain.pieces
+
+  shown = copy @solution.closing
+  if not @follow_fit(board) { return none }
+  Hint {
+    verdict: if board.chain.hinges.is_empty() { :no_hinges } else { :can_close },
+    has_moved_places: not @solution.moved_pieces(@pieces_shown, shown).is_empty(),
+    clue: @hinge_clue(board.chain),
+    is_about_fit: true,
+  }
 }
 
 fn Guide.hinge_clue(self, chain: Chain) -> Clue {

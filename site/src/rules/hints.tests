@@ -1,5 +1,7 @@
+import random
 import ./answers { every_answer, has_all, sample_chains }
 import ./board { Board }
+import ./fits { board_with }
 import ./puzzles { Code }
 import ./room
 import ./samples { every_kind, random_chain }
@@ -112,5 +114,31 @@ test "from any hinges, doing as each hint says ends in an answer, and takes out 
     var board = Board(chain, puzzle.second.outline)
     board.move_to(guide.solution.closing)
     expect board.answer(puzzle) is not none
+  }
+}
+
+test "hints lead from any fit that can be hinged to its solve, and move just the places shown" {
+  set_time_limit(240s)
+  puzzle = codes[each(0..codes.size)].build()
+  answers = every_answer(puzzle)
+  var showing = Guide(puzzle), rng = random.new(1)
+  for shown in 0..=puzzle.chain.pieces.size {
+    for answer in rng.sample(answers, 3) {
+      var board = board_with(puzzle, answer.closing), guide = copy showing
+      has_moved_places = moved_between(puzzle, answer, shown) > 0
+      for pinned in 0..puzzle.chain.hinges.size {
+        hint = guide.hint_about_fit(board) else panic("the fit got no hint")
+        expect hint.verdict == if pinned == 0 { Verdict.no_hinges } else { Verdict.can_close }
+        expect hint.has_moved_places == (has_moved_places and pinned == 0)
+        expect guide.pieces_shown == shown and guide.solution.closing == answer.closing
+        :pin(hinge) = hint.clue else panic("the hint isn't to pin")
+        expect board.matches().has(hinge)
+        board.toggle(hinge)
+      }
+
+      expect board.answer(puzzle)?.closing == answer.closing
+    }
+
+    _ = showing.hint(puzzle.chain)
   }
 }
