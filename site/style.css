@@ -86,6 +86,7 @@ main { max-width: 78rem; margin: 0 auto; padding: 0 1.5rem 3rem }
 .piece[role=button]:hover { fill: color-mix(in srgb, var(--paint) 88%, white) }
 .piece[role=button]:focus-visible { stroke: #fff; stroke-width: 7 }
 .mat .piece.adrift { fill-opacity: 0.72 }
+.vacated { fill: color-mix(in srgb, var(--paint) 40%, #111); fill-opacity: 0.8; stroke: var(--paint); stroke-opacity: 0.6; stroke-width: 2; stroke-linejoin: round }
 .trace { fill: var(--paint); fill-opacity: 0.12; stroke: var(--paint); stroke-width: 2.5; stroke-dasharray: 7 7 }
 .hinted { fill: color-mix(in srgb, var(--paint) 35%, var(--mat)); stroke: var(--paint); stroke-width: 2.5; stroke-linejoin: round }
 .beacon { fill: none; stroke: #fff; stroke-width: 6; animation: beckon 0.7s 6 alternate }

@@ -40,12 +40,14 @@ fn pins(tab: BrowserTab) -> List<(Int, Int)> {
 
 test "rings appear in the outline as pieces match, and pinning them solves the puzzle" {
   (tab, puzzle) = (open_slowly("3-34"), puzzle_at("3-34"))
-  expected = corners_numbered(tab, [1, 4])
+  (expected, at_home) = (corners_numbered(tab, [1, 4]), pieces(tab))
   fit = fits_with(puzzle, [3, 1, 3])[0]
   lay_piece(tab, puzzle, 0, fit[0])
   expect outline_rings(tab).is_empty()
   lay_piece(tab, puzzle, 1, fit[1])
   expect outline_rings(tab) == ["Pin red and yellow at corner 1 of the fish"]
+  expect tab.count(css(".vacated")) == 2
+  expect ["red", "yellow"].map(color => corners(tab, ".vacated.{color}")) == at_home[..2]
   lay_piece(tab, puzzle, 2, fit[2])
   expect tab.count(css(".socket")) == 2 and sentence(tab) == can_be_hinged
   tab.click("Pin red and yellow at corner 2 of the fish")

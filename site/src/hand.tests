@@ -155,3 +155,15 @@ test "a piece whose tip sticks out of Dudeney's square isn't counted as in it" {
   expect corners(tab, ".mat .piece.green") == [(892, 385), (780, 257), (892, 159)]
   expect tab.has_text(role(:status), "0 of 4 in the square.")
 }
+
+test "the first figure has a faint drawing of a piece from when it's picked up until it's back" {
+  tab = open_tab("/")
+  expect tab.count(css(".vacated")) == 0
+  hold(tab, -200.0, 340.0)
+  tab.point_at(css(".mat"), 100.0, 340.0)
+  expect corners(tab, ".vacated.blue") == blue_at_home
+  tab.pointer_up()
+  expect corners(tab, ".vacated") == blue_at_home
+  tab.click("Back to pinning")
+  expect tab.count(css(".vacated")) == 0
+}

@@ -10,11 +10,19 @@ import ./sockets { Sockets }
 
 live grid = game.board.chain.grid
 
+// The first figure's places for the pieces that are away. In a loop, they all come and go.
+live vacated = {
+  pieces = game.board.chain.pieces
+  List.filled_by(pieces.size, piece => Mark { piece, corners: pieces[piece] })
+    .filter(it => not game.board.is_home(it.piece) or hand.held == it.piece or game.ending is not none)
+}
+
 pub view Mat() {
   <svg class="mat" viewBox={view_box(camera.bounds)} role="group" aria-label="The mat">
     <Ruling grid={@grid}/>
     <Outline kind="first-figure" name={game.puzzle.first.name} corners={game.puzzle.first.outline}/>
     <Outline kind="second-figure" name={game.puzzle.second.name} corners={game.board.outline}/>
+    <Marks kind="vacated" marks={@vacated}/>
     <Marks kind="trace" marks={game.board.traces}/>
     <Marks kind="hinted" marks={game.hinted}/>
     <g class="pieces">
