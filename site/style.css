@@ -106,8 +106,12 @@ main { max-width: 78rem; margin: 0 auto; padding: 0 1.5rem 3rem }
 .socket:hover .ring, .socket:focus-visible .ring { stroke: #fff; stroke-width: 6 }
 .socket:hover .reach, .socket:focus-visible .reach { fill: #ffffff40 }
 
-.pair { width: 2.5rem; height: 2.5rem; flex: none }
-.pair .piece:not(.lit) { fill: #8884; stroke: none }
+/* A menu is usually as wide as what it's beside, which here may be a whole figure. */
+.pair-menu [role=menu] { min-width: 0 }
+.pair-menu [role=menuitem] { white-space: normal }
+.pair { width: 3.25rem; height: 2.5rem; flex: none; margin-block: 1px; padding: 2px; border-radius: 6px; background: var(--mat-shade) }
+.pair .ground { fill: #ffffff30 }
+.pair .piece:not(.lit) { fill: none }
 
 /* The shelf */
 .shelf { margin-top: 1rem }

@@ -11,11 +11,9 @@ import ./sockets { Sockets }
 live grid = game.board.chain.grid
 
 // The first figure's places for the pieces that are away. In a loop, they all come and go.
-live vacated = {
-  pieces = game.board.chain.pieces
-  List.filled_by(pieces.size, piece => Mark { piece, corners: pieces[piece] })
-    .filter(it => not game.board.is_home(it.piece) or hand.held == it.piece or game.ending is not none)
-}
+live vacated = game.board.homes().filter(
+  it => not game.board.is_home(it.piece) or hand.held == it.piece or game.ending is not none
+)
 
 pub view Mat() {
   <svg class="mat" viewBox={view_box(camera.bounds)} role="group" aria-label="The mat">

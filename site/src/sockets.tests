@@ -1,6 +1,6 @@
 import test_tabs { css, open_tab, role, wait }
 import ./drawing { paint }
-import ./playing { corners }
+import ./playing { corners, lay, open_slowly }
 import ./rules/puzzles { Code }
 import ./rules/samples { every_kind }
 
@@ -119,5 +119,40 @@ test "no ring takes presses that are nearer to another, in any kind of puzzle" {
         }
       }
     }
+  }
+}
+
+test "the menu keeps off the pieces that it asks about, in either figure and any shape of window" {
+  set_time_limit(240s)
+  (code, ring, colors) = each(
+    ("7-123", "corner 2", ".red, .yellow, .purple, .white"),
+    ("7-5", "corner 4", ".red, .blue, .purple"),
+    ("3-51", "corner 1 of the crab", ".red, .yellow, .blue"),
+  )
+  tab = open_slowly(code)
+  if code == "3-51" { lay(tab, code, [5, 1, 3]) }
+  for (width, height) in [(1280, 800), (800, 800), (360, 740), (740, 360)] {
+    tab.resize(width, height)
+    wait(3s)
+    tab.click("Choose pieces to pin at {ring}")
+    menu = tab.bounding_box(role(:menu))
+    pieces = tab.bounding_boxes(css(".mat .piece:is({colors})"))
+    expect pieces.size >= 3 and not pieces.any(piece => piece.overlaps(menu))
+    expect 0.0 <= menu.x and menu.x + menu.width <= F64(width)
+    tab.press("escape")
+  }
+}
+
+test "the menu's maps show the figure that the ring is in" {
+  tab = open_slowly("3-51")
+  is_in_outline = each(false, true)
+  if is_in_outline { lay(tab, "3-51", [5, 1, 3]) }
+  wait(3s)
+  tab.click(css(".socket:nth-child(1 of [aria-haspopup])"))
+  map = "[role=menuitem]:first-of-type .pair"
+  expect corners(tab, "{map} .ground")
+    == corners(tab, if is_in_outline { ".second-figure" } else { ".first-figure" })
+  for color in ["red", "yellow"] {
+    expect corners(tab, "{map} .lit.{color}") == corners(tab, ".mat .piece.{color}")
   }
 }

@@ -47,6 +47,11 @@ pub fn Board.is_home(self, piece: Int) -> Bool {
 
 pub fn Board.is_all_home(self) -> Bool { @chain.laid(@placements) == @chain.pieces }
 
+// Each piece's place in the first figure.
+pub fn Board.homes(self) -> List<Mark> {
+  List.filled_by(@chain.pieces.size, piece => Mark { piece, corners: @chain.pieces[piece] })
+}
+
 // The hinges that can go in and come out in the first figure, between pieces that are at home.
 pub fn Board.reachable_hinges(self) -> List<Hinge> {
   claim every hinge: Hinge {

@@ -1,6 +1,5 @@
 import random
 import ./answers { every_answer }
-import ./chain { Hinge }
 import ./fits { board_with, every_fit, fits_with }
 import ./grid { Point }
 import ./polygon { Polygon }
