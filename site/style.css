@@ -170,7 +170,7 @@ main { max-width: 78rem; margin: 0 auto; padding: 0 1.5rem 3rem }
   .bench > header { display: grid; grid-template-columns: 1fr auto; gap: 0; padding: 0.4rem 0.75rem }
   .bench > footer { flex-direction: column; padding: 0.5rem 0.75rem; text-align: center }
   .bench h2, .finished [role=status] { font-size: 1.1rem }
-  .bench [role=status] { align-content: center; min-height: 3.6rem; line-height: 1.2rem }
+  .bench [role=status] { align-content: center; min-height: 3.625rem; line-height: 1.2rem }
   .bench .tray { gap: 0.15rem; font-size: 0.8rem }
   .tray i { width: 0.65rem }
   .aids { grid-area: 1 / 2 / 3 }

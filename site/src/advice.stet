@@ -52,9 +52,9 @@ fn on_pinning() -> Text {
   if game.fit is some(fit) { return on_fit(fit) }
   target = game.puzzle.second.name
   if game.board.is_all_home() {
-    "Click a ring to pin two corners that will still touch in the {target}. Not sure? Drag a piece over and try it."
+    "Click a ring to pin two corners that will still touch in the {target}. Or fit the pieces in, and pin them there."
   } else {
-    "{progress()} Loose pieces are just for trying. Click one to turn it."
+    "{progress()} Click a piece to turn it. Corners that touch in both figures get a ring."
   }
 }
 

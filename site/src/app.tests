@@ -1,5 +1,5 @@
 import test_tabs { css, open_tab, wait }
-import ./playing { corners }
+import ./playing { corners, lay, open_slowly, sentence }
 
 with test_tabs
 
@@ -38,8 +38,23 @@ test "the mat keeps its size under a hint that has all three sentences" {
     "Your hinges can make the ribbon. The places have moved to suit your hinges. The outline now shows a place for the blue piece."
   )
 
-  // Three lines of text are laid out a 64th of a pixel taller than the room that's kept for them.
-  expect tab.bounding_box(css(".mat")).height.round() == mat.height.round()
+  expect tab.bounding_box(css(".mat")) == mat
+}
+
+test "the sentences teach fitting first, and the mat keeps its size under them" {
+  set_time_limit(120s)
+  (width, height) = each((360, 740), (1280, 800))
+  tab = open_slowly("4-23")
+  tab.resize(width, height)
+  mat = tab.bounding_box(css(".mat"))
+  expect sentence(tab).ends_with("arrow. Or fit the pieces in, and pin them there.")
+  tab.click("Turn red left")
+  expect sentence(tab)
+    == "0 of 4 in the arrow. Click a piece to turn it. Corners that touch in both figures get a ring."
+  expect tab.bounding_box(css(".mat")) == mat
+  lay(tab, "4-23", [3, 0, 0, 2])
+  expect sentence(tab) == "This pattern can't be hinged. Try another."
+  expect tab.bounding_box(css(".mat")) == mat
 }
 
 test "random use breaks nothing" {

@@ -60,8 +60,10 @@ pub view Help() {
       </li>
     </ol>
     <p>
-      "Pieces may pass over each other, but never flip. If you're stuck, try them loose in the outline, and see which corners still touch."
+      <b>"Or fit first. "</b>
+      "Lay the loose pieces in the outline, and pin them there. Corners that touch in both figures get a ring. Once all the pieces are in, you're told whether your fit can be hinged."
     </p>
+    <p>"Pieces may pass over each other, but never flip."</p>
     <details>
       <summary>"Keyboard"</summary>
       <p>"Tab goes to a ring or a piece. Enter pins or turns it, and the arrows slide a piece."</p>

@@ -7,6 +7,7 @@ test "the instructions open and close" {
   tab = open_tab("/")
   tab.press("?")
   expect tab.has_text(role(:dialog), "one hinge fewer")
+  expect tab.has_text(role(:dialog), "Lay the loose pieces in the outline, and pin them there.")
   tab.click("Got it")
   expect tab.count(role(:dialog)) == 0
 }

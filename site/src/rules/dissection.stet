@@ -155,7 +155,7 @@ pub fn Dissection.refitted(self, chain: Chain, closing: [Placement]) -> Dissecti
   if chain.hinges.any(hinge => chain.would_tear(hinge, closing)) { return none }
   whole = chain.joined_by(chain.shut_hinges(closing))
   if not whole.is_whole() or not fills(whole.laid(closing), @second.outline) { return none }
-  Dissection { chain: whole, first: @first, second: @second, closing: closing.list() }
+  Dissection { chain: whole, first: copy @first, second: copy @second, closing: closing.list() }
 }
 
 // Whether the piece would cover the same ground if it were laid like this. It may have turned onto
