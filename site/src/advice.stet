@@ -60,7 +60,7 @@ fn on_pinning() -> Text {
 
 fn on_fit(fit: Fit) -> Text {
   match fit {
-    :can_be_hinged(_) => "This fit can be hinged. Click its rings to make one chain."
+    :can_be_hinged => "This fit can be hinged. Click its rings to make one chain."
     :nearly([only]) => "Nearly. Keep this pattern, and turn {paint(only).name}."
     :nearly(pieces) => "Nearly. Keep this pattern, and turn or swap {color_list(pieces)}."
     :cannot_be_hinged => "This pattern can't be hinged. Try another."

@@ -36,6 +36,10 @@ pub fn Board.new(take chain: Chain, take outline: Polygon, take traces: List<Mar
   Board { chain, placements, outline, traces }
 }
 
+pub fn Board.is_for(self, puzzle: Dissection) -> Bool {
+  @chain.pieces == puzzle.chain.pieces and @chain.grid == puzzle.chain.grid
+}
+
 pub fn Board.is_home(self, piece: Int) -> Bool {
   claim if @placements[piece] == Placement {} { result }
   claim if result {
@@ -64,18 +68,18 @@ pub fn Board.reachable_hinges(self) -> List<Hinge> {
 
 // The hinges that can go in and come out in the outline, where their corners meet again.
 pub fn Board.matches(self) -> List<Hinge> {
-  spec inside = @fitted().map(mark => mark.piece)
-  claim every hinge: Hinge {
-    result.has(hinge)
-      == (joins_corners(hinge, @chain.pieces)
-        and inside.has(hinge.first)
-        and inside.has(hinge.second)
-        and is_shut(@chain.grid, hinge, @placements))
-  }
+  claim every hinge: Hinge { result.has(hinge) == @is_match(hinge) }
 
-  fitted = @fitted().map(mark => mark.piece)
+  fitted = @fitted_pieces()
   @chain.shut_hinges(@placements)
     .filter(hinge => fitted.has(hinge.first) and fitted.has(hinge.second))
+}
+
+pub spec fn Board.is_match(self, hinge: Hinge) -> Bool {
+  joins_corners(hinge, @chain.pieces)
+    and @fitted_pieces().has(hinge.first)
+    and @fitted_pieces().has(hinge.second)
+    and is_shut(@chain.grid, hinge, @placements)
 }
 
 // Where the hinge's corner is on the mat, going by its first piece.
@@ -98,8 +102,10 @@ pub fn Board.toggle(edit self, hinge: Hinge) {
     @placements == old @placements
   }
 
-  // Nor does anything move for a match.
-  claim if old @matches().has(hinge) { @placements == old @placements }
+  // Nor does anything move wherever else its two corners meet, as a match's do.
+  claim if succeeds and is_shut(@chain.grid, hinge, old @placements) {
+    @placements == old @placements
+  }
 
   var chain = @chain
   if chain.hinges.has(hinge) { chain.unpin(hinge) } else { chain.pin(hinge) }
@@ -154,6 +160,8 @@ pub fn Board.fitted(self) -> List<Mark> {
 
   marks
 }
+
+pub fn Board.fitted_pieces(self) -> List<Int> { @fitted().map(mark => mark.piece) }
 
 // Slides the outline, along with its traces and any group that has a piece in it.
 pub fn Board.move_outline(edit self, by: Point) {

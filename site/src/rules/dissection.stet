@@ -38,6 +38,23 @@ pub spec fn closes_into(chain: Chain, turns: [Int], outline: [Point]) -> Bool {
   }
 }
 
+// A whole chain that's lying in the outline can close into it.
+pub proof fn lying_in_closes(
+  chain: Chain,
+  placements: [Placement],
+  turns: [Int],
+  shapes: List<Polygon>,
+  outline: [Point],
+) {
+  require chain.is_whole() and chain.holds(placements) and chain.lays(placements, shapes)
+  require turns.size == placements.size
+    and every piece, turn in turns { placements[piece].turn == turn }
+  claim if is_tiling(shapes, outline) { closes_into(chain, turns, outline) }
+
+  layout = Layout { spin: 0, placements: placements.list(), shapes }
+  prove layout.is_of(chain, turns)
+}
+
 // A chain as it lies somewhere, spun as a whole by some steps. Only claims use this.
 type Layout { spin: Int, placements: List<Placement>, shapes: List<Polygon> }
 
@@ -154,6 +171,17 @@ pub fn Dissection.refitted(self, chain: Chain, closing: [Placement]) -> Dissecti
 
   if chain.hinges.any(hinge => chain.would_tear(hinge, closing)) { return none }
   whole = chain.joined_by(chain.shut_hinges(closing))
+  prove every other: Chain {
+    if other.pieces == chain.pieces
+        and other.grid == chain.grid
+        and other.is_whole()
+        and other.holds(closing) {
+      whole.is_whole()
+    }
+  } by {
+    joins_all_is_whole(whole, other)
+  }
+
   if not whole.is_whole() or not fills(whole.laid(closing), @second.outline) { return none }
   Dissection { chain: whole, first: copy @first, second: copy @second, closing: closing.list() }
 }

@@ -2,14 +2,13 @@ import random
 import ./answers { every_answer }
 import ./fits { board_with, every_fit, fits_with }
 import ./grid { Point }
-import ./polygon { Polygon }
 import ./puzzles { Code }
 import ./samples { every_kind }
 
 test "there's a verdict only while all the pieces fit and the chain isn't whole" {
   puzzle = Code.fresh(3, 34).build()
   var board = board_with(puzzle, puzzle.closing)
-  expect judge(board, puzzle) is some(:can_be_hinged(_))
+  expect judge(board, puzzle) is some(:can_be_hinged)
   for hinge in board.matches() { board.toggle(hinge) }
   expect judge(board, puzzle) is none
   board = board_with(puzzle, puzzle.closing)
@@ -53,7 +52,8 @@ test "the verdict agrees with a plain list of every answer, whatever has been pi
     }
 
     match judge(board, puzzle) else panic("a fit has no verdict") {
-      :can_be_hinged(answer) => {
+      :can_be_hinged => {
+        answer = hinged(board, puzzle) else panic("the fit has no answer")
         expect fewest == 0 and answer.closing == fit
         expect answer.chain.hinges.starts_with(board.chain.hinges)
       }
@@ -69,7 +69,7 @@ test "pinning whatever the rings allow, in any order, solves just the fits that 
   var rng = random.new(1)
   for fit in rng.sample(every_fit(puzzle), 12) + List.filled(6, puzzle.closing) {
     var board = board_with(puzzle, fit)
-    can_be_hinged = judge(board, puzzle) is some(:can_be_hinged(_))
+    can_be_hinged = judge(board, puzzle) is some(:can_be_hinged)
     for hinge in rng.sample(board.matches(), board.matches().size) {
       board.toggle(hinge) catch :already_joined { continue }
       expect (board.answer(puzzle) is not none) == board.chain.is_whole()

@@ -2,7 +2,7 @@
 import ./board { Board }
 import ./chain { Chain, Hinge, joins_all_is_whole }
 import ./dissection { Dissection }
-import ./fit { hinged }
+import ./fit { closing_of, hinged }
 import ./solver
 
 pub type Clue = place(piece: Int) | unpin(Hinge) | pin(Hinge) | swing
@@ -92,7 +92,13 @@ pub fn Guide.hint(edit self, chain: Chain) -> Hint {
 
 // Switches to the player's own fit, if that can be hinged.
 pub fn Guide.follow_fit(edit self, board: Board) -> Bool {
-  require board.chain.pieces == @solution.chain.pieces
+  require board.is_for(@solution)
+  claim result == (hinged(board, old @solution) is not none)
+  claim if result {
+    @solution.chain.extends(board.chain) and @solution.closing == closing_of(board, old @solution)
+  } else {
+    identical(self, old self)
+  }
 
   @solution = hinged(board, @solution) else return false
   true
@@ -100,7 +106,31 @@ pub fn Guide.follow_fit(edit self, board: Board) -> Bool {
 
 // While the player's fit can be hinged, they need no more places, and only a ring to pin.
 pub fn Guide.hint_about_fit(edit self, board: Board) -> Hint? {
-  require board.chain.pieces == @solution.chain.pieces
+  require board.is_for(@solution)
+  claim (result is not none) == (hinged(board, old @solution) is not none)
+  claim @pieces_shown == old @pieces_shown
+  claim if result is some(hint) {
+    (hint.verdict == :no_hinges) == board.chain.hinges.is_empty()
+      and hint.verdict != :cannot_close
+      and @solution.chain.extends(board.chain)
+      and @solution.closing == closing_of(board, old @solution)
+  } else {
+    identical(self, old self)
+  }
+
+  // It marks a ring in the outline, which won't refuse the hinge.
+  claim if result is some(hint) {
+    hint.clue is :pin(hinge)
+      and board.is_match(hinge)
+      and not board.chain.are_joined(hinge.first, hinge.second)
+      and @solution.chain.hinges.has(hinge)
+  }
+
+  claim if result is some(hint) {
+    hint.has_moved_places == any piece in 0..@pieces_shown {
+      not @solution.keeps_place(piece, (old @solution.closing)[piece])
+    }
+  }
 
   shown = copy @solution.closing
   if not @follow_fit(board) { return none }

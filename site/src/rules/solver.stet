@@ -28,16 +28,10 @@ pub fn close(chain: Chain, puzzle: Dissection, pieces_shown: Int = 0) -> Dissect
   none
 }
 
-// Every way to lay a piece on each of these parts so that they could be hinged, whatever is pinned
-// now.
+// Every way to lay a piece on each of these parts, such that the chain could be made whole.
 pub fn closings_on(parts: [Polygon], chain: Chain) -> List<List<Placement>> {
   pieces = List.filled_by(chain.pieces.size, piece => piece)
-  closings(
-    Chain(chain.grid, chain.pieces),
-    berths_on(parts, chain),
-    pieces,
-    chain.possible_hinges(),
-  )
+  closings(chain, berths_on(parts, chain), pieces, chain.possible_hinges())
 }
 
 // Every way to lay the unlaid pieces that tears none of the chain's hinges, and leaves enough of
