@@ -28,6 +28,10 @@ corners meet in the first figure. Each such point has one ring, which works like
 no piece. The outline's rings are numbered by themselves, as in "corner 1 of the fish". The first
 figure keeps a faint drawing of each piece that's away.
 
+Of two pieces that overlap in the outline, only one counts, and a loose piece counts before one that
+hangs from a pin. So pinning a piece that has another lying on it can hide its rings until that one
+is moved.
+
 When all the pieces fit and the chain isn't whole, the sentence under the mat is the first of these
 that applies. A hint or a refusal replaces it until the next move.
 
@@ -36,6 +40,10 @@ that applies. A hint or a refusal replaces it until the next move.
    shape or swapped with others of that shape. It names as few as will do, whatever is pinned. A
    mirror image is another shape.
 3. **The pattern can't be hinged.**
+
+The verdict should take no noticeable time. That's measured by hand: of 16,000 puzzles of seven
+pieces, about 40 with the most pieces alike were tried with up to 150 patterns each, and the slowest
+move took 0.05 seconds in Chromium.
 
 The menu that asks which pair to pin keeps off those pieces where there's room, and its maps show
 the figure that the ring is in.
@@ -81,7 +89,10 @@ overflows, panics or runs for ever.
 | Rule | Proved | Only tested |
 |-|-|-|
 | A chain has one hinge fewer than it has pieces | A chain counts as whole exactly when that's so, and then it's connected. Every puzzle and answer is whole | That taking a hinge out never panics |
-| Hinges go where corners meet | The board lists just the hinges at a corner of two pieces that are in the first figure. One goes in exactly when it joins corners of two pieces that no hinges link yet | That the rings and menus offer them all. Telling that two pieces share a corner, which the code and its claims share. That a piece counts as back in the first figure after a full turn |
+| Hinges go where corners meet | For the first figure, the board lists just the hinges at a corner of two pieces that are in it. One goes in exactly when it joins corners of two pieces that no hinges link yet | That the rings and menus offer them all. Telling that two pieces share a corner, which the code and its claims share. That a piece counts as back in the first figure after a full turn |
+| The outline has a ring just where pieces match | The board lists just the matches among the pieces that count as in the outline. Pinning or unpinning one moves no piece | Which pieces count. That the page draws one ring at each such point |
+| The verdict on a fit is true | There's one exactly when every piece counts as in the outline and the chain isn't whole. It says "can be hinged" only with an answer that has that fit, the player's hinges and only matches, and always if the matches link a fit that's exact. It says "nearly" only with an answer in which just the named pieces lie differently | That this answer has the same cut lines, that no fewer pieces would do, and that "can't be hinged" is true. Those are compared with a slow list of every answer. That a fit whose pieces all count is exact. The wording |
+| A fit that can be hinged leads to a solve | Once every match is pinned or would be refused, whichever were chosen, the chain is whole and its angles fill the outline. That supposes the same of the shapes as "Any hinges" below | That the same rings stay as they're pinned, and that the page then says so |
 | A move changes only what it should | No move changes a piece. Pinning or unpinning leaves the other hinges, and no other move changes any | Undo, Start over and Answer, which replace the board |
 | Pinned corners never separate | They're at the same point on every board and in every solution | They stay together in what's drawn during a drag or a loop, which uses floats |
 | Pieces are never mirrored | Wherever a chain is laid, each piece's corners are as far apart as they were, and run the same way round | The same of what's drawn, at any angle |
@@ -90,7 +101,8 @@ overflows, panics or runs for ever.
 | A hint is true | It has a verdict exactly when there's a hinge. It says that hinges can work only if it has an answer with them all | That it says they can't only when that's so. The search is compared with trying every turn for four pieces, and with a slow list of every answer for each size. The wording |
 | A hint respects hinges that work | It says to take out a hinge only when it says that they can't work, and it never says that of hinges that fit the answer it's showing | That it finds any other answer with those hinges, as above |
 | Doing what hints say leads to a solve | A hinge to pin joins two pieces that aren't yet joined, and is in an answer with all the player's others. It says to swing only when their hinges are an answer's | That hints get there from any hinges, and that the controls can do as they say |
-| Places stay where they're shown | None moves while the hinges fit the answer that's being shown. A hint says that places have moved exactly when it finds a shown one changed | Telling whether a place has changed, and that as few move as can |
+| A hint follows a fit that can be hinged | There's such a hint exactly then. It shows no new place, its answer has that fit and the player's hinges, and it names a match that can be pinned | That the page asks for it first, marks its ring and moves no piece, and that Answer follows the fit too |
+| Places stay where they're shown | Except to suit a fit, none moves while the hinges fit the answer that's being shown. A hint says that places have moved exactly when it finds a shown one changed | Telling whether a place has changed, and that as few move as can |
 | Nothing that's kept is lost | Two solutions count as the same exactly when they differ only in which way up they lie. A board that's restored has the puzzle's pieces and the saved hinges and traces, and the saved places if those keep its pins together | That the shelf drops no others, that each move is saved, and that a sound board is restored at all |
 | An address always opens the same puzzle | | Every family of figures, Classic, and 482 addresses of each size are compared with a record. An edit to the search that changed only other addresses would be missed |
 | The two figures differ | | No two that can be paired are alike, even turned or in a mirror |
@@ -109,8 +121,8 @@ only be closed at those angles, and the proofs and the hints speak of no others.
 
 ## The code
 
-- site/src/rules has the exact geometry, the chain, the searches for puzzles and for hints, and the
-  proved claims. The longer proofs are in its proofs folder.
+- site/src/rules has the exact geometry, the chain, the searches for puzzles, hints and verdicts,
+  and the proved claims. The longer proofs are in its proofs folder.
 - site/src/motion has the floats: dragging, springs and a solution's film.
 - site/src has the state (game, hand, camera, collection, drafts, playback) and the views.
 

@@ -98,6 +98,18 @@ test "pieces match only while both are in the outline, at corners that meet in b
   }
 }
 
+test "a loose piece that lies on a hanging one counts in its place, so their match is lost" {
+  squares = ["00 10 11 01", "10 20 21 11", "20 30 31 21"].map(corners => sketch(corners))
+  var board = Board(Chain(:square, squares), sketch("50 80 81 51"))
+  pile = [far_right, far_right, Placement { shift: Point { x: 400 } }]
+  board.move_to(pile)
+  expect board.fitted_pieces() == [0, 1] and board.matches().has(top)
+  board.toggle(top)
+  expect board.placements == pile and board.fitted_pieces() == [0, 2] and board.matches().is_empty()
+  board.move_to([far_right, far_right, far_right])
+  expect board.matches().has(top)
+}
+
 // Compares the corners as they lie with the corners at home, and knows nothing of hinges.
 fn meetings(board: Board) -> List<(Hinge, Point)> {
   var found = List<(Hinge, Point)>()
