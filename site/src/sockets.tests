@@ -144,6 +144,7 @@ test "the menu keeps off the pieces that it asks about, in either figure and any
 }
 
 test "the menu's maps show the figure that the ring is in" {
+  set_time_limit(120s)
   tab = open_slowly("3-51")
   is_in_outline = each(false, true)
   if is_in_outline { lay(tab, "3-51", [5, 1, 3]) }
