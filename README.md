@@ -43,7 +43,7 @@ that applies. A hint or a refusal replaces it until the next move.
 
 The verdict should take no noticeable time. That's measured by hand: of 16,000 puzzles of seven
 pieces, about 40 with the most pieces alike were tried with up to 150 patterns each, and the slowest
-move took 0.05 seconds in Chromium.
+move took 0.06 seconds in Chromium.
 
 The menu that asks which pair to pin keeps off those pieces where there's room, and its maps show
 the figure that the ring is in.
