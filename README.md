@@ -48,6 +48,17 @@ move took 0.06 seconds in Chromium.
 The menu that asks which pair to pin keeps off those pieces where there's room, and its maps show
 the figure that the ring is in.
 
+## Do it for me
+
+While the verdict is "Nearly", there's a button under the mat, even if a hint or a refusal has the
+sentence's place. It turns and swaps just the pieces that the verdict names, so that the same
+pattern can be hinged. That's a move like any other, and it pins nothing. The focus then goes to the
+outline's first ring, and a key that's held doesn't press a ring again.
+
+Like any other move, it leaves the player's hinges in, and their corners together. So it picks a way
+that keeps them all. If every way would pull one apart, nothing moves, and the sentence asks the
+player to take out a marked hinge. It asks for as few as will do, one at a time.
+
 ## Hints
 
 Hints show each piece's place in the outline, and then which hinge to take out or to pin. One press
