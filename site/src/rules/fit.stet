@@ -126,7 +126,7 @@ fn fewest_to_change(puzzle: Dissection, closing: [Placement]) -> List<Int>? {
   none
 }
 
-fn changed_pieces(grid: Grid, before: [Placement], after: [Placement]) -> List<Int> {
+pub fn changed_pieces(grid: Grid, before: [Placement], after: [Placement]) -> List<Int> {
   List.filled_by(before.size, piece => piece).filter(piece => {
     before[piece].shift != after[piece].shift
       or grid.steps_between(before[piece].turn, after[piece].turn) != 0

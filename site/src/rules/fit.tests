@@ -1,6 +1,6 @@
 import random
 import ./answers { every_answer }
-import ./fits { board_with, every_fit, fits_with }
+import ./fits { board_with, every_fit, fits_with, pattern_of }
 import ./grid { Point }
 import ./puzzles { Code }
 import ./samples { every_kind }
@@ -19,11 +19,6 @@ test "there's a verdict only while all the pieces fit and the chain isn't whole"
 test "turning one piece comes before swapping two" {
   puzzle = Code.fresh(3, 0).build()
   expect judge(board_with(puzzle, fits_with(puzzle, [0, 0, 0])[0]), puzzle) is some(:nearly([0]))
-}
-
-// The cut lines, with nothing to say which piece is where or which way round.
-fn pattern_of(shapes: [Polygon]) -> List<List<(Int, Int)>> {
-  shapes.map(shape => shape.map(corner => (corner.x, corner.y)).sorted()).sorted()
 }
 
 // For each answer that has these cut lines, the pieces that lie differently in it.

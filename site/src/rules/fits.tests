@@ -4,7 +4,7 @@ import ./chain { Chain }
 import ./dissection { Dissection }
 import ./grid { Placement, Point, cell_side }
 import ./mesh { tiles_in }
-import ./polygon { bounds, slid }
+import ./polygon { Polygon, bounds, slid }
 import ./puzzles { Code }
 
 // A place for one piece, and a bit for each of the outline's tiles that it covers.
@@ -60,6 +60,11 @@ pub fn board_with(puzzle: Dissection, fit: [Placement]) -> Board {
     Board(Chain(puzzle.chain.grid, puzzle.chain.pieces), slid(puzzle.second.outline, away))
   board.move_to(fit.map(placement => placement.slid(away)))
   board
+}
+
+// The cut lines, with nothing to say which piece is where or which way round.
+pub fn pattern_of(shapes: [Polygon]) -> List<List<(Int, Int)>> {
+  shapes.map(shape => shape.map(corner => (corner.x, corner.y)).sorted()).sorted()
 }
 
 test "every fit fills the outline, and the puzzle's own answer is one of them" {
