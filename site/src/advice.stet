@@ -10,6 +10,7 @@ pub fn advice() -> Text {
   match game.remark {
     some(:refused(hinge)) =>
       "The {pair_name(hinge)} pieces are already joined. Click a hinge to take it out first."
+    some(:in_the_way(hinge)) => "A hinge is in the way. {on_clue(:unpin(hinge))}"
     some(:hint(hint)) => on_hint(hint)
     none => if game.board.chain.is_whole() { on_swinging() } else { on_pinning() }
   }

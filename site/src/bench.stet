@@ -58,6 +58,9 @@ view Moves() {
       disabled={not game.can_take_back}
       on.click={game.take_back()}
     />
+    if game.fit is some(:nearly(_)) {
+      <button class="primary" on.click={_ = game.mend_fit()}>"Do it for me"</button>
+    }
     <button disabled={game.board.is_all_home()} on.click={game.bring_home()}>
       <Icon name={icons.pin}/>"Back to pinning"
     </button>

@@ -1,30 +1,16 @@
 // Fitting the loose pieces into the outline first, and pinning them there.
 import test_tabs { BrowserTab, css, open_tab, role, wait }
-import ./drawing { paint }
 import ./motion/rig { mean }
 import ./playing {
-  corners, drag, exact_corners, lay, lay_fit, lay_piece, number, open_slowly, outline_rings,
-  puzzle_at, sentence,
+  corners, drag, exact_corners, lay, lay_anvil, lay_fit, lay_piece, marked_ring, middle,
+  open_slowly, outline_rings, pieces, puzzle_at, sentence,
 }
-import ./motion/vector { rounded }
 import ./rules/fits { fits_with }
 
 with test_tabs
 
 const can_be_hinged = "This fit can be hinged. Click its rings to make one chain."
 const cannot_be_hinged = "This pattern can't be hinged. Try another."
-
-fn pieces(tab: BrowserTab) -> List<List<(Int, Int)>> {
-  wait(3s)
-  List.filled_by(tab.count(css(".mat .piece")), it => corners(tab, ".mat .piece.{paint(it).name}"))
-}
-
-fn middle(tab: BrowserTab, circle: Str) -> (Int, Int) {
-  (
-    rounded(number(tab.attribute(css(circle), "cx"))),
-    rounded(number(tab.attribute(css(circle), "cy"))),
-  )
-}
 
 // Where these corners of an untouched board are.
 fn corners_numbered(tab: BrowserTab, numbers: [Int]) -> List<(Int, Int)> {
@@ -107,12 +93,6 @@ test "pinning all the rings of a fit that doesn't link solves nothing" {
   for ring in rings { tab.click(ring) }
   expect sentence(tab) == cannot_be_hinged
   expect tab.is_visible("2 of 3 hinges") and tab.count(css(".shelf li")) == 0
-}
-
-// Red and yellow share the edge that they share in the anvil.
-fn lay_anvil(tab: BrowserTab, turns: [Int]) {
-  puzzle = puzzle_at("4-1")
-  lay_fit(tab, puzzle, fits_with(puzzle, turns).filter(fit => fit[0] == fit[1])[0])
 }
 
 test "two pieces can be swapped as the verdict says, and then a ring refuses pieces that are joined" {
@@ -210,12 +190,6 @@ test "several pieces to turn or swap are listed in the order of their colors" {
 
   lay_fit(tab, puzzle, fit)
   expect sentence(tab) == "Nearly. Keep this pattern, and turn or swap purple, white and pink."
-}
-
-fn marked_ring(tab: BrowserTab) -> Text {
-  outline_rings(tab)
-      .first_where(ring => middle(tab, "[aria-label='{ring}'] .ring") == middle(tab, ".beacon"))
-    else panic("the mark isn't on a ring in the outline")
 }
 
 test "hints move their places to a fit that can be hinged, and mark its rings" {

@@ -12,6 +12,7 @@ import ./rules/dissection { Dissection }
 import ./rules/fit { judge }
 import ./rules/grid { Placement }
 import ./rules/hints { Guide, Hint }
+import ./rules/mending { mend }
 import ./rules/polygon { slid }
 import ./rules/puzzles { Code, seed_count }
 
@@ -21,7 +22,7 @@ const welcome = Code.fresh(3, 34)  // This is the heart and the fish.
 pub data Ending { solution: Dissection, since: F64, is_revealed: Bool = false }
 
 // Something to tell the player, until their next move.
-pub type Remark = refused(Hinge) | hint(Hint)
+pub type Remark = refused(Hinge) | in_the_way(Hinge) | hint(Hint)
 
 var is_tall = is_window_tall()
 pub var code = code_in_address() else opening_code()
@@ -109,6 +110,20 @@ pub fn bring_home() {
   var next = @board
   next.bring_home()
   make_move(next)
+}
+
+// Does as a verdict of "Nearly" says, and returns whether the pieces have moved.
+pub fn mend_fit() -> Bool {
+  match mend(@board, @puzzle) else return false {
+    :moved(next) => {
+      make_move(next)
+      true
+    }
+    :blocked(hinge) => {
+      @remark = :in_the_way(hinge)
+      false
+    }
+  }
 }
 
 fn make_move(take next: Board) {

@@ -61,7 +61,7 @@ pub view Help() {
     </ol>
     <p>
       <b>"Or fit first. "</b>
-      "Lay the loose pieces in the outline, and pin them there. Corners that touch in both figures get a ring. Once all the pieces are in, you're told whether your fit can be hinged."
+      "Lay the loose pieces in the outline, and pin them there. Corners that touch in both figures get a ring. Once all the pieces are in, you're told whether your fit can be hinged. If it nearly can, \"Do it for me\" turns and swaps the pieces for you."
     </p>
     <p>"Pieces may pass over each other, but never flip."</p>
     <details>

@@ -8,6 +8,7 @@ test "the instructions open and close" {
   tab.press("?")
   expect tab.has_text(role(:dialog), "one hinge fewer")
   expect tab.has_text(role(:dialog), "Lay the loose pieces in the outline, and pin them there.")
+  expect tab.has_text(role(:dialog), `"Do it for me" turns and swaps the pieces for you.`)
   tab.click("Got it")
   expect tab.count(role(:dialog)) == 0
 }

@@ -5,6 +5,7 @@ import ./game
 import ./hand
 import ./motion/vector { Bounds, Vector, drawn }
 import ./rules/board { Mark }
+import ./rules/chain { Hinge }
 import ./rules/grid { Grid, Point }
 import ./sockets { Sockets }
 
@@ -109,12 +110,18 @@ view Marks(kind: Literal, marks: [Mark]) {
   }
 }
 
-// Marks the corner that a hint is about.
+// Marks the corner that the sentence under the mat is about.
 view Beacon() {
-  some(:hint(hint)) = game.remark else return
+  hinge = marked_hinge() else return
+  place = Vector.of(@grid, game.board.locate(hinge))
 
-  if hint.clue is :pin(hinge) | :unpin(hinge) {
-    place = Vector.of(@grid, game.board.locate(hinge))
-    <circle class="beacon" cx={place.x} cy={place.y} r="30"/>
+  <circle class="beacon" cx={place.x} cy={place.y} r="30"/>
+}
+
+fn marked_hinge() -> Hinge? {
+  match try game.remark {
+    :hint(hint) if hint.clue is :pin(hinge) | :unpin(hinge) => hinge
+    :in_the_way(hinge) => hinge
+    else => none
   }
 }

@@ -141,3 +141,27 @@ pub fn outline_rings(tab: BrowserTab) -> List<Text> {
     )
     .filter(label => label.ends_with(ending))
 }
+
+pub fn pieces(tab: BrowserTab) -> List<List<(Int, Int)>> {
+  wait(3s)
+  List.filled_by(tab.count(css(".mat .piece")), it => corners(tab, ".mat .piece.{paint(it).name}"))
+}
+
+pub fn middle(tab: BrowserTab, circle: Str) -> (Int, Int) {
+  (
+    rounded(number(tab.attribute(css(circle), "cx"))),
+    rounded(number(tab.attribute(css(circle), "cy"))),
+  )
+}
+
+// Red and yellow share the edge that they share in the anvil.
+pub fn lay_anvil(tab: BrowserTab, turns: [Int]) {
+  puzzle = puzzle_at("4-1")
+  lay_fit(tab, puzzle, fits_with(puzzle, turns).filter(fit => fit[0] == fit[1])[0])
+}
+
+pub fn marked_ring(tab: BrowserTab) -> Text {
+  outline_rings(tab)
+      .first_where(ring => middle(tab, "[aria-label='{ring}'] .ring") == middle(tab, ".beacon"))
+    else panic("the mark isn't on a ring in the outline")
+}

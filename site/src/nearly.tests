@@ -1,0 +1,147 @@
+// The button that turns and swaps the pieces, when the verdict on a fit is "Nearly".
+import test_tabs { BrowserTab, css, wait }
+import ./playing {
+  corners, lay, lay_anvil, lay_fit, lay_piece, marked_ring, open_slowly, outline_rings, pieces,
+  puzzle_at, sentence,
+}
+import ./rules/fits { fits_with }
+import ./rules/grid { Point }
+
+with test_tabs
+
+const button = "Do it for me"
+const can_be_hinged = "This fit can be hinged. Click its rings to make one chain."
+
+// How the pieces look when they're laid by hand with these turns.
+fn laid_by_hand(code: Str, turns: [Int]) -> List<List<(Int, Int)>> {
+  tab = open_slowly(code)
+  if code == "4-1" { lay_anvil(tab, turns) } else { lay(tab, code, turns) }
+  shapes = pieces(tab)
+  tab.close()
+  shapes
+}
+
+test "the button turns the one piece, even after a hint, and leaves the pinning to the player" {
+  set_time_limit(120s)
+  expected = laid_by_hand("3-0", [3, 0, 0])
+  tab = open_slowly("3-0")
+  lay(tab, "3-0", [0, 0, 0])
+  expect sentence(tab) == "Nearly. Keep this pattern, and turn red."
+  if each(false, true) {
+    tab.click("Hint")
+    expect sentence(tab) == "The outline now shows a place for the red piece."
+  }
+
+  before = pieces(tab)
+  tab.click(button)
+
+  // It glides, so for a moment it's neither here nor there.
+  wait(200ms)
+  expect not [before[0], expected[0]].has(corners(tab, ".mat .piece.red"))
+  expect pieces(tab) == expected and sentence(tab) == can_be_hinged
+  expect tab.is_visible("0 of 2 hinges") and not tab.is_visible(button)
+  rings = outline_rings(tab)
+  expect rings.size == 2
+  for ring in rings {
+    expect tab.count(css(".shelf li")) == 0
+    tab.click(ring)
+  }
+
+  expect tab.count(css(".shelf li")) == 1
+}
+
+test "a swap is one step of Undo, and is kept with the board" {
+  set_time_limit(120s)
+  expected = laid_by_hand("4-1", [0, 0, 1, 3])
+  tab = open_slowly("4-1")
+  lay_anvil(tab, [0, 0, 3, 1])
+  before = pieces(tab)
+  tab.click(button)
+  expect pieces(tab) == expected and outline_rings(tab).size == 4
+  tab.click("Undo")
+  expect pieces(tab) == before and sentence(tab).starts_with("Nearly.")
+  tab.click(button)
+  tab.reload()
+  expect pieces(tab) == expected and sentence(tab) == can_be_hinged
+}
+
+test "the button stays while a ring's refusal has the sentence's place" {
+  set_time_limit(120s)
+  tab = open_slowly("4-1")
+  lay_anvil(tab, [0, 0, 3, 1])
+  for ring in outline_rings(tab).filter(it => it.starts_with("Pin red and yellow")) {
+    tab.click(ring)
+  }
+
+  expect sentence(tab).starts_with("The red and yellow pieces are already joined.")
+  tab.click(button)
+  expect sentence(tab) == can_be_hinged and tab.is_visible("1 of 3 hinges")
+}
+
+// Fills the bowl, with this piece at the tip of its right arm.
+fn lay_bowl(tab: BrowserTab, turns: [Int], at_tip: Int) {
+  puzzle = puzzle_at("5-0")
+  [fit] = fits_with(puzzle, turns).filter(it => puzzle.chain.laid(it)[at_tip].has(Point {}))
+    else panic("that isn't just one fit")
+  lay_fit(tab, puzzle, fit)
+}
+
+test "three pieces are turned and swapped at once, and the others stay" {
+  set_time_limit(120s)
+  tab = open_slowly("5-0")
+  lay_bowl(tab, [2, 4, 1, 3, 5], 3)
+  expected = pieces(tab)
+  lay_bowl(tab, [2, 4, 1, 0, 1], 2)
+  expect sentence(tab) == "Nearly. Keep this pattern, and turn or swap blue, green and purple."
+  before = pieces(tab)
+  tab.click(button)
+  expect pieces(tab) == expected and outline_rings(tab).size == 4
+  expect pieces(tab)[..2] == before[..2]
+}
+
+test "there's no button unless the verdict is Nearly" {
+  set_time_limit(120s)
+  (tab, puzzle) = (open_slowly("3-0"), puzzle_at("3-0"))
+  for piece, placement in fits_with(puzzle, [0, 0, 0])[0] {
+    expect not tab.is_visible(button)
+    lay_piece(tab, puzzle, piece, placement)
+  }
+
+  expect tab.is_visible(button)
+  tab.click("Answer")
+  expect not tab.is_visible(button)
+  tab.visit("/?puzzle=3-34")
+  lay(tab, "3-34", [3, 1, 3])
+  expect sentence(tab) == can_be_hinged and not tab.is_visible(button)
+  tab.visit("/?puzzle=4-23")
+  lay(tab, "4-23", [3, 0, 0, 2])
+  expect sentence(tab).starts_with("This pattern can't") and not tab.is_visible(button)
+}
+
+test "of the ways to lay the named pieces, it picks one that keeps the player's hinge" {
+  set_time_limit(120s)
+  tab = open_slowly("3-10")
+  lay(tab, "3-10", [5, 2, 3])
+  expect sentence(tab) == "Nearly. Keep this pattern, and turn or swap yellow and blue."
+  tab.click(outline_rings(tab).filter(it => it.starts_with("Pin yellow and blue"))[0])
+  tab.click(button)
+  expect sentence(tab) == can_be_hinged and tab.is_visible("1 of 2 hinges")
+}
+
+test "a hinge that every way would pull apart is marked, and nothing moves until it's out" {
+  set_time_limit(120s)
+  tab = open_slowly("3-10")
+  lay(tab, "3-10", [3, 3, 0])
+  tab.click(outline_rings(tab).filter(it => it.starts_with("Pin red and yellow"))[0])
+  tab.reload()
+  before = pieces(tab)
+  tab.click(button)
+  expect sentence(tab)
+    == "A hinge is in the way. Take out the marked hinge, between red and yellow."
+  expect pieces(tab) == before and tab.is_visible("1 of 2 hinges") and tab.is_disabled("Undo")
+  expect tab.is_visible(button) and marked_ring(tab).starts_with("Unpin red and yellow")
+  tab.click(marked_ring(tab))
+  expect tab.count(css(".beacon")) == 0
+  tab.click(button)
+  expect sentence(tab) == can_be_hinged and tab.is_visible("0 of 2 hinges")
+}
