@@ -53,7 +53,7 @@ the figure that the ring is in.
 While the verdict is "Nearly", there's a button under the mat, even if a hint or a refusal has the
 sentence's place. It turns and swaps just the pieces that the verdict names, so that the same
 pattern can be hinged. That's a move like any other, and it pins nothing. The focus then goes to the
-outline's first ring, and a key that's held doesn't press a ring again.
+outline's first ring, so a ring takes only a fresh press of Enter, and not one that's being held.
 
 Like any other move, it leaves the player's hinges in, and their corners together. So it picks a way
 that keeps them all. If every way would pull one apart, nothing moves, and the sentence asks the

@@ -6,6 +6,7 @@ import ./drawing { paint }
 import ./game
 import ./hand
 import ./mat { Mat }
+import ./sockets
 
 live pinned = game.board.chain.hinges.size
 live needed = game.board.chain.pieces.size - 1
@@ -59,7 +60,7 @@ view Moves() {
       on.click={game.take_back()}
     />
     if game.fit is some(:nearly(_)) {
-      <button class="primary" on.click={_ = game.mend_fit()}>"Do it for me"</button>
+      <button class="primary" on.click={if game.mend_fit() { sockets.focus_outline() }}>"Do it for me"</button>
     }
     <button disabled={game.board.is_all_home()} on.click={game.bring_home()}>
       <Icon name={icons.pin}/>"Back to pinning"

@@ -139,9 +139,43 @@ test "a hinge that every way would pull apart is marked, and nothing moves until
   expect sentence(tab)
     == "A hinge is in the way. Take out the marked hinge, between red and yellow."
   expect pieces(tab) == before and tab.is_visible("1 of 2 hinges") and tab.is_disabled("Undo")
-  expect tab.is_visible(button) and marked_ring(tab).starts_with("Unpin red and yellow")
+  expect tab.is_focused(button) and marked_ring(tab).starts_with("Unpin red and yellow")
   tab.click(marked_ring(tab))
   expect tab.count(css(".beacon")) == 0
   tab.click(button)
   expect sentence(tab) == can_be_hinged and tab.is_visible("0 of 2 hinges")
+}
+
+test "by keyboard, the focus goes on to the ring, and the hinge that's there stays" {
+  set_time_limit(120s)
+  expected = laid_by_hand("3-51", [5, 1, 3])
+  tab = open_slowly("3-51")
+  lay(tab, "3-51", [5, 1, 0])
+  tab.press_in("Pin red and yellow at corner 1 of the crab", "enter")
+  for _ in 0..8 {
+    if not tab.is_focused(button) { tab.press("tab") }
+  }
+
+  expect tab.is_focused(button)
+  tab.press("enter")
+  expect pieces(tab) == expected and tab.is_visible("1 of 2 hinges")
+  expect tab.is_focused("Choose pieces to pin at corner 1 of the crab")
+  tab.press("enter")
+  tab.click("Pin red and blue")
+  expect sentence(tab).starts_with("Solved!")
+}
+
+test "the focus goes to the first of several rings, which a held key doesn't pin" {
+  set_time_limit(120s)
+  key = each("enter", "space")
+  tab = open_slowly("3-0")
+  lay(tab, "3-0", [0, 0, 0])
+  tab.focus(button)
+  tab.key_down(key)
+  for _ in 0..3 { tab.key_repeat(key) }
+  tab.key_up(key)
+  expect tab.is_focused(css("[aria-label$='at corner 1 of the ribbon']"))
+  expect tab.is_visible("0 of 2 hinges")
+  tab.press(key)
+  expect tab.is_visible("1 of 2 hinges")
 }

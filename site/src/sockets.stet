@@ -42,6 +42,13 @@ fn press(socket: Socket) {
   if socket.hinges is [only] { game.toggle(only) } else { @asking = socket.at }
 }
 
+fn id_of(socket: Socket) -> HtmlName { "socket-{socket.at.x}-{socket.at.y}" }
+
+// Gives the focus to the outline's first ring.
+pub fn focus_outline() {
+  if @sockets.first_where(it => it.is_in_outline) is some(first) { Window.focus(id_of(first)) }
+}
+
 fn describe(hinge: Hinge) -> Text {
   verb = if game.board.chain.hinges.has(hinge) { "Unpin" } else { "Pin" }
   "{verb} {pair_name(hinge)}"
@@ -62,7 +69,7 @@ pub view Sockets() {
     room = room_round(at)
     purpose = if hinges is [only] { describe(only) } else { "Choose pieces to pin" }
     <g
-      id="socket-{at.x}-{at.y}"
+      id={id_of(socket)}
       class="socket"
       class.used={hinges.any(hinge => game.board.chain.hinges.has(hinge))}
       role="button"
@@ -70,7 +77,8 @@ pub view Sockets() {
       aria-label="{purpose} at {name}"
       aria-haspopup={if hinges.size > 1 { "menu" }}
       on.click={press(socket)}
-      on.keydown.enter.prevent={press(socket)}
+      // Enter may still be down from the button that sent the focus here.
+      on.keydown.enter.prevent={if not event.repeat { press(socket) }}
       on.keydown.space.prevent={press(socket)}
     >
       <circle class="reach" cx={place.x} cy={place.y} r={min(28.0, room)} style.--room="{room}px"/>
