@@ -156,6 +156,15 @@ main { max-width: 78rem; margin: 0 auto; padding: 0 1.5rem 3rem }
 .help li + li { margin-top: 0.4rem }
 .help .loop { width: 100%; height: 12rem }
 
+/* There's room for three lines of advice, and "Do it for me" takes the place of the words beside it. */
+@media (max-width: 68rem) {
+  .bench > footer { font-size: 0.9rem }
+  .bench [role=status] { align-content: center; min-height: 3.625rem; line-height: 1.2rem }
+  .finished [role=status] { font-size: 1.1rem }
+  .mend { order: 1 }
+  .mend ~ button .word { position: absolute; clip-path: inset(50%); width: 1px; overflow: hidden }
+}
+
 @media (max-width: 44rem) {
   main { padding: 0 0.5rem 2rem }
   .masthead { column-gap: 0.35rem }
@@ -169,8 +178,7 @@ main { max-width: 78rem; margin: 0 auto; padding: 0 1.5rem 3rem }
   .bench { height: clamp(30rem, 100dvh - 7.5rem, 50rem); font-size: 0.9rem }
   .bench > header { display: grid; grid-template-columns: 1fr auto; gap: 0; padding: 0.4rem 0.75rem }
   .bench > footer { flex-direction: column; padding: 0.5rem 0.75rem; text-align: center }
-  .bench h2, .finished [role=status] { font-size: 1.1rem }
-  .bench [role=status] { align-content: center; min-height: 3.625rem; line-height: 1.2rem }
+  .bench h2 { font-size: 1.1rem }
   .bench .tray { gap: 0.15rem; font-size: 0.8rem }
   .tray i { width: 0.65rem }
   .aids { grid-area: 1 / 2 / 3 }

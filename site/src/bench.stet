@@ -41,6 +41,9 @@ view Moves() {
   color = paint(hand.chosen).name
 
   <div class="moves">
+    if game.fit is some(:nearly(_)) {
+      <button class="primary mend" on.click={if game.mend_fit() { sockets.focus_outline() }}>"Do it for me"</button>
+    }
     <div class="turner {paint(hand.chosen).name}">
       <IconButton
         icon={icons.rotate_ccw}
@@ -59,11 +62,8 @@ view Moves() {
       disabled={not game.can_take_back}
       on.click={game.take_back()}
     />
-    if game.fit is some(:nearly(_)) {
-      <button class="primary" on.click={if game.mend_fit() { sockets.focus_outline() }}>"Do it for me"</button>
-    }
     <button disabled={game.board.is_all_home()} on.click={game.bring_home()}>
-      <Icon name={icons.pin}/>"Back to pinning"
+      <Icon name={icons.pin}/><span class="word">"Back to pinning"</span>
     </button>
   </div>
 }

@@ -1,5 +1,5 @@
 // The button that turns and swaps the pieces, when the verdict on a fit is "Nearly".
-import test_tabs { BrowserTab, css, wait }
+import test_tabs { BrowserTab, css, open_blank_tab, wait }
 import ./playing {
   corners, lay, lay_anvil, lay_fit, lay_piece, marked_ring, open_slowly, outline_rings, pieces,
   puzzle_at, sentence,
@@ -178,4 +178,27 @@ test "the focus goes to the first of several rings, which a held key doesn't pin
   expect tab.is_visible("0 of 2 hinges")
   tab.press(key)
   expect tab.is_visible("1 of 2 hinges")
+}
+
+test "the whole button is in view, and the mat keeps its size as it comes and goes" {
+  set_time_limit(240s)
+  (width, has_touch) = each((360, false), (360, true), (705, true), (1089, true), (1280, false))
+  tab = open_blank_tab()
+  if has_touch { tab.add_touch_screen() }
+  tab.visit("/?puzzle=5-0")
+  tab.set_frame_rate(4)
+  tab.resize(width, 740)
+  mat = tab.bounding_box(css(".mat"))
+  lay_bowl(tab, [2, 4, 1, 0, 1], 2)
+  expect tab.is_visible(button) and tab.bounding_box(css(".mat")) == mat
+  footer = tab.bounding_box(css(".bench footer"))
+  for box in tab.bounding_boxes(css(".moves button")) {
+    expect footer.x <= box.x and box.x + box.width <= footer.x + footer.width
+    expect mat.y + mat.height <= box.y and box.y + box.height <= 740.0
+  }
+
+  tab.click("Hint")
+  expect tab.is_visible(button) and tab.bounding_box(css(".mat")) == mat
+  tab.click(button)
+  expect sentence(tab) == can_be_hinged and tab.bounding_box(css(".mat")) == mat
 }
