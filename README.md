@@ -59,6 +59,9 @@ Like any other move, it leaves the player's hinges in, and their corners togethe
 that keeps them all. If every way would pull one apart, nothing moves, and the sentence asks the
 player to take out a marked hinge. It asks for as few as will do, one at a time.
 
+In a narrow window, "Back to pinning" shows just its icon while the button is there. A press on the
+fit that's hardest to judge, in 7-126, took 0.13 seconds in Chromium, measured by hand.
+
 ## Hints
 
 Hints show each piece's place in the outline, and then which hinge to take out or to pin. One press
@@ -104,6 +107,7 @@ overflows, panics or runs for ever.
 | The outline has a ring just where pieces match | The board lists just the matches among the pieces that count as in the outline. Pinning or unpinning one moves no piece | Which pieces count. That the page draws one ring at each such point |
 | The verdict on a fit is true | There's one exactly when every piece counts as in the outline and the chain isn't whole. It says "can be hinged" only with an answer that has that fit, the player's hinges and only matches, and always if the matches link a fit that's exact. It says "nearly" only with an answer in which just the named pieces lie differently | That this answer has the same cut lines, that no fewer pieces would do, and that "can't be hinged" is true. Those are compared with a slow list of every answer. That a fit whose pieces all count is exact. The wording |
 | A fit that can be hinged leads to a solve | Once every match is pinned or would be refused, whichever were chosen, the chain is whole and its angles fill the outline. That supposes the same of the shapes as "Any hinges" below | That the same rings stay as they're pinned, and that the page then says so |
+| "Do it for me" does just what the verdict says | It acts only on "nearly". It moves no piece that the verdict didn't name, and changes no hinge. A hinge that it asks to have taken out is one of the player's. That the new fit has the same cut lines and can be hinged is checked on every call, by a proved check | That it always finds a way and the check never fails, and that it asks for a hinge only when it must, and for as few as will do. Those are compared with a slow list of every answer. The button, the focus and the layout |
 | A move changes only what it should | No move changes a piece. Pinning or unpinning leaves the other hinges, and no other move changes any | Undo, Start over and Answer, which replace the board |
 | Pinned corners never separate | They're at the same point on every board and in every solution | They stay together in what's drawn during a drag or a loop, which uses floats |
 | Pieces are never mirrored | Wherever a chain is laid, each piece's corners are as far apart as they were, and run the same way round | The same of what's drawn, at any angle |
@@ -133,7 +137,7 @@ only be closed at those angles, and the proofs and the hints speak of no others.
 ## The code
 
 - site/src/rules has the exact geometry, the chain, the searches for puzzles, hints and verdicts,
-  and the proved claims. The longer proofs are in its proofs folder.
+  the mending of a fit, and the proved claims. The longer proofs are in its proofs folder.
 - site/src/motion has the floats: dragging, springs and a solution's film.
 - site/src has the state (game, hand, camera, collection, drafts, playback) and the views.
 
