@@ -42,7 +42,9 @@ view Moves() {
 
   <div class="moves">
     if game.fit is some(:nearly(_)) {
-      <button class="primary mend" on.click={if game.mend_fit() { sockets.focus_outline() }}>"Do it for me"</button>
+      <button class="primary mend" on.click={if game.mend_fit() { sockets.focus_outline() }}>
+        "Do it for me"
+      </button>
     }
     <div class="turner {paint(hand.chosen).name}">
       <IconButton

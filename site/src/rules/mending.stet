@@ -13,7 +13,7 @@ pub type Mending = moved(Board) | blocked(Hinge)
 // Turns and swaps the pieces that the verdict names, in a way that tears none of the hinges.
 pub fn mend(board: Board, puzzle: Dissection) -> Mending? {
   require board.is_for(puzzle)
-  claim if result is not none { judge(board, puzzle) is some(:nearly(_)) }
+  claim (result is not none) == (judge(board, puzzle) is some(:nearly(_)))
   claim if result is some(:blocked(hinge)) { board.chain.hinges.has(hinge) }
 
   // It pins and unpins nothing.
@@ -36,7 +36,8 @@ pub fn mend(board: Board, puzzle: Dissection) -> Mending? {
   }
 
   some(:nearly(named)) = judge(board, puzzle) else return none
-  way = try ways_to_lay(named, board).min_by(it => torn_hinges(board.chain, it).size)
+  way = ways_to_lay(named, board).min_by(it => torn_hinges(board.chain, it).size)
+    else panic("the verdict named pieces that can't mend the fit")
   wanted = List.filled_by(board.placements.size, piece => if named.has(piece) {
     way[piece]
   } else {
