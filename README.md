@@ -96,43 +96,50 @@ hints. On an untouched board it adds no step, and after a solve or Answer it cle
 
 ## The rules that it keeps
 
-Between moves, every corner is at whole-number coordinates, so no rule depends on rounding. The
-proofs are about those positions. They cover calls that return, so it's only tested that nothing
-overflows, panics or runs for ever.
+An answer is a whole chain that closes into both figures. A hinge needs a corner of both its pieces.
+A chain may branch, and it counts wherever it's closed. A piece that's let go clicks to a quarter
+turn, or to a sixth on the triangular grid, so the proofs and the hints speak of no other angles.
+
+The proofs are about where the pieces lie between moves. Every corner is then at whole-number
+coordinates, so no rule depends on rounding. Four things that many of the rules rely on are only
+tested:
+
+- **The page itself:** that it uses the proved rules, and all of its controls, drawings and wording.
+- **Which pieces count as in the outline,** and whether two pieces share a corner.
+- **The shapes:** that each piece and figure has its corners in clockwise order, however it's
+  turned, and never crosses itself.
+- **That nothing overflows, panics or runs for ever.**
 
 | Rule | Proved | Only tested |
 |-|-|-|
-| A chain has one hinge fewer than it has pieces | A chain counts as whole exactly when that's so, and then it's connected. Every puzzle and answer is whole | That taking a hinge out never panics |
-| Hinges go where corners meet | For the first figure, the board lists just the hinges at a corner of two pieces that are in it. One goes in exactly when it joins corners of two pieces that no hinges link yet | That the rings and menus offer them all. Telling that two pieces share a corner, which the code and its claims share. That a piece counts as back in the first figure after a full turn |
-| The outline has a ring just where pieces match | The board lists just the matches among the pieces that count as in the outline. Pinning or unpinning one moves no piece | Which pieces count. That the page draws one ring at each such point |
-| The verdict on a fit is true | There's one exactly when every piece counts as in the outline and the chain isn't whole. It says "can be hinged" only with an answer that has that fit, the player's hinges and only matches, and always if the matches link a fit that's exact. It says "nearly" only with an answer in which just the named pieces lie differently | That this answer has the same cut lines, that no fewer pieces would do, and that "can't be hinged" is true. Those are compared with a slow list of every answer. That a fit whose pieces all count is exact. The wording |
-| A fit that can be hinged leads to a solve | Once every match is pinned or would be refused, whichever were chosen, the chain is whole and its angles fill the outline. That supposes the same of the shapes as "Any hinges" below | That the same rings stay as they're pinned, and that the page then says so |
-| "Do it for me" does just what the verdict says | It acts only on "nearly". It moves no piece that the verdict didn't name, and changes no hinge. A hinge that it asks to have taken out is one of the player's. That the new fit has the same cut lines and can be hinged is checked on every call, by a proved check | That it always finds a way and the check never fails, and that it asks for a hinge only when it must, and for as few as will do. Those are compared with a slow list of every answer. The button, the focus and the layout |
-| A move changes only what it should | No move changes a piece. Pinning or unpinning leaves the other hinges, and no other move changes any | Undo, Start over and Answer, which replace the board |
-| Pinned corners never separate | They're at the same point on every board and in every solution | They stay together in what's drawn during a drag or a loop, which uses floats |
-| Pieces are never mirrored | Wherever a chain is laid, each piece's corners are as far apart as they were, and run the same way round | The same of what's drawn, at any angle |
-| An answer fills both outlines without overlap | In every puzzle and answer, as many pieces wind round each point as the outline does. That's every point whose coordinates are fractions, so no gap is too thin to count. An answer has the player's own chain and angles, and the puzzle's figures | The pieces and figures are simple clockwise polygons, so that this means one piece inside and none outside |
-| Any hinges that do so are accepted | The board gives an answer for any whole chain of the puzzle's pieces whose angles let it fill the second outline. That supposes that each shape, as it lies there, turns clockwise at its top corner | That the shapes do, however they're turned. That the controls can reach those angles, and that the page then says so |
-| A hint is true | It has a verdict exactly when there's a hinge. It says that hinges can work only if it has an answer with them all | That it says they can't only when that's so. The search is compared with trying every turn for four pieces, and with a slow list of every answer for each size. The wording |
-| A hint respects hinges that work | It says to take out a hinge only when it says that they can't work, and it never says that of hinges that fit the answer it's showing | That it finds any other answer with those hinges, as above |
-| Doing what hints say leads to a solve | A hinge to pin joins two pieces that aren't yet joined, and is in an answer with all the player's others. It says to swing only when their hinges are an answer's | That hints get there from any hinges, and that the controls can do as they say |
-| A hint follows a fit that can be hinged | There's such a hint exactly then. It shows no new place, its answer has that fit and the player's hinges, and it names a match that can be pinned | That the page asks for it first, marks its ring and moves no piece, and that Answer follows the fit too |
-| Places stay where they're shown | Except to suit a fit, none moves while the hinges fit the answer that's being shown. A hint says that places have moved exactly when it finds a shown one changed | Telling whether a place has changed, and that as few move as can |
-| Nothing that's kept is lost | Two solutions count as the same exactly when they differ only in which way up they lie. A board that's restored has the puzzle's pieces and the saved hinges and traces, and the saved places if those keep its pins together | That the shelf drops no others, that each move is saved, and that a sound board is restored at all |
+| A chain has one hinge fewer than it has pieces | A chain counts as whole exactly when that's so, and then it's connected. Every puzzle and answer is whole | |
+| Hinges go where corners meet | The first figure offers a hinge just where two pieces that are in it share a corner. A hinge goes in unless its pieces are already linked or don't share that corner | That a piece counts as back in the first figure after a full turn |
+| The outline has a ring just where pieces match | The outline offers a hinge at every match, and nowhere else. Pinning or unpinning one moves no piece | |
+| The verdict on a fit is true | There's a verdict exactly when every piece counts as in the outline and the chain isn't whole. "Can be hinged" means that pinning matches makes an answer with that fit and the player's hinges. It's always said if the pieces fill the outline exactly and the matches link them. "Nearly" means that there's an answer in which just the named pieces lie differently | For "Nearly", that this answer has the same cut lines, and that no fewer pieces would do. That "can't be hinged" is true. That pieces which all count as in the outline fill it exactly |
+| A fit that can be hinged leads to a solve | Once every match is pinned or would be refused, whichever were chosen, the chain is whole and fills the outline | That the same rings stay as they're pinned |
+| "Do it for me" does just what the verdict says | It acts only on "Nearly". It moves no piece that the verdict didn't name, and changes no hinge. A hinge that it asks to have taken out is one of the player's. That the new fit has the same cut lines and can be hinged is checked on every press, by a proved check | That it always finds a way, and the check never fails. That it asks for a hinge only when it must, and for as few as will do |
+| A move changes only what it should | No move changes a piece's shape. Pinning or unpinning leaves the other hinges, and no other move changes any | Undo, Start over and Answer, which replace the board |
+| Pinned corners never separate | They're at the same point on every board and in every answer | That they stay together during a drag or a loop |
+| Pieces are never mirrored | Wherever a chain is laid, no piece is mirrored or stretched | The same during a drag or a loop |
+| An answer fills both outlines without overlap | In every puzzle and answer, the pieces leave no gap or overlap, however thin, and nothing sticks out. The answer that a player is given has their own chain and angles, and the puzzle's figures | |
+| Any hinges that do so are accepted | Any whole chain of the puzzle's pieces is accepted once its angles let it fill the second outline | That the controls can reach those angles |
+| A hint is true | It says whether the player's hinges can work exactly when there's a hinge. It says that they can only if it has an answer with them all | That it says they can't only when that's so |
+| A hint respects hinges that work | It says to take out a hinge only when it says that the hinges can't work. It never says that of hinges that fit the answer it's showing | That it finds any other answer with those hinges |
+| Doing what hints say leads to a solve | A hinge to pin joins two pieces that aren't yet joined, and is in an answer with all the player's others. It says to swing only when the player's hinges are an answer's | That hints get there from any hinges, and that the controls can do as they say |
+| A hint follows a fit that can be hinged | There's a hint about the fit exactly when it can be hinged. It shows no new place, and names a match that can be pinned, from an answer with that fit and the player's hinges | That the page prefers this hint and moves no piece for it, and that Answer follows the fit too |
+| Places stay where they're shown | Except to suit a fit, a hint moves no place while the hinges fit the answer that it's showing. It says that places have moved exactly when it finds that a shown one has changed | Telling whether a place has changed, that as few move as can, and that a shown place isn't hidden again |
+| The shelf has each solution once | Two solutions of the same address count as one exactly when they differ only in which way up they lie. Those of different addresses never do, so the rule fails when two addresses open the same puzzle (see REVIEWS.md) | That the order of pinning makes no difference |
+| Nothing that's kept is lost | A board that's restored has the puzzle's pieces and the saved hinges and traces. Its pieces are where they were saved, if that keeps its pins together | That the shelf loses no solution, that each move is saved correctly, and that an undamaged board is restored at all |
 | An address always opens the same puzzle | | Every family of figures, Classic, and 482 addresses of each size are compared with a record. An edit to the search that changed only other addresses would be missed |
 | The two figures differ | | No two that can be paired are alike, even turned or in a mirror |
 
-No proof covers the page's vars. The page tests check after each event that the board and the hints
-belong to the open puzzle, and that no closed chain has gone unnoticed. They also play a puzzle of
-each size on each grid to the end, and find it on the shelf after a reload.
+Verdicts, hints and "Do it for me" are tested against a slow list of every answer, for puzzles of
+each size. The page tests check after each event that the board and the hints belong to the open
+puzzle, and that no closed chain has gone unnoticed. They also play a puzzle of each size on each
+grid to the end, and find it on the shelf after a reload.
 
-Everything else is only tested: that the search finds a puzzle, the count of pieces that fit, and
-all of the controls and drawings. What the search finds and what the shelf loads are checked at run
-time, by the same proved check as the player's answer.
-
-A hinge needs a corner of both its pieces. A chain may branch, and it counts wherever it's closed. A
-piece that's let go clicks to a quarter turn, or to a sixth on the triangular grid, so a chain can
-only be closed at those angles, and the proofs and the hints speak of no others.
+It's only tested that the search finds a puzzle. What it finds and what the shelf loads are checked
+at run time, by the same proved check as the player's answer.
 
 ## The code
 
