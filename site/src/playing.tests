@@ -3,6 +3,7 @@ import math { tau }
 import test_tabs { BrowserTab, css, open_tab, role, wait }
 import ./drawing { paint, pair_name }
 import ./motion/vector { Vector, drawn, rounded }
+import ./rules/chain { Hinge }
 import ./rules/dissection { Dissection }
 import ./rules/fits { fits_with }
 import ./rules/grid { Placement, cell_side }
@@ -71,14 +72,18 @@ pub fn pinned_triangle(base_x: Int) -> BrowserTab {
   tab
 }
 
-// Pins a solution's hinges, and turns each piece on its pin until the chain is closed.
-pub fn solve(tab: BrowserTab, solution: Dissection) {
-  (chain, turns) = (solution.chain, solution.turns())
-  for hinge in chain.hinges {
+// Pins these hinges in the first figure.
+pub fn pin(tab: BrowserTab, hinges: [Hinge]) {
+  for hinge in hinges {
     tab.click(css("#socket-{hinge.at.x}-{hinge.at.y}"))
     if tab.count(role(:menuitem)) > 0 { tab.click("Pin {pair_name(hinge)}") }
   }
+}
 
+// Pins a solution's hinges, and turns each piece on its pin until the chain is closed.
+pub fn solve(tab: BrowserTab, solution: Dissection) {
+  (chain, turns) = (solution.chain, solution.turns())
+  pin(tab, chain.hinges)
   for link in links_from(chain, [0]) {
     for _ in 0..(turns[link.child] - turns[link.parent]).floor_mod(chain.grid.steps) {
       tab.press_in("The {paint(link.child).name} piece", "enter")

@@ -1,8 +1,9 @@
 // Taps on a touch screen, where the browser picks what to click only after the finger has lifted.
 import math { tau }
-import test_tabs { BrowserTab, css, open_blank_tab, wait }
+import test_tabs { BrowserTab, css, open_blank_tab, role, wait }
+import ./drawing { paint }
 import ./motion/vector { Bounds, Vector }
-import ./playing { corners, exact_corners, lay_piece, puzzle_at, sentence }
+import ./playing { corners, exact_corners, lay_piece, pieces, pin, puzzle_at, sentence }
 
 with test_tabs
 
@@ -65,4 +66,35 @@ test "a tap that swings a piece into the outline leaves the chain whole" {
   tab.press_in("The yellow piece", "enter")
   tap_at(tab, near_corner(tab, "yellow", 0, 10.0))
   expect sentence(tab).starts_with("2 of 3 in the fish.") and tab.is_visible("2 of 2 hinges")
+}
+
+// Each piece in turn is put one step from home, so that a tap at any corner brings rings under it.
+test "a tap either turns a piece or presses a ring, and never does both" {
+  set_time_limit(240s)
+  (code, hinge_count) = each(("3-51", 0), ("4-1", 3), ("classic", 2))
+  (tab, chain) = (open_on_phone(code), puzzle_at(code).chain)
+  tab.set_frame_rate(4)
+  pin(tab, chain.hinges[..hinge_count])
+  var turns = 0
+  for piece, shape in chain.pieces {
+    color = paint(piece).name
+    for corner in 0..shape.size {
+      if chain.pieces.count(it => it.has(shape[corner])) == 1 { continue }
+      tab.press_in("The {color} piece", "shift+enter")
+      point = near_corner(tab, color, corner, 8.0)
+      (before, tray) = (pieces(tab), tab.texts(css(".tray")))
+      tap_at(tab, point)
+      has_menu = tab.count(role(:menu)) > 0
+      has_pressed_ring = has_menu or tab.texts(css(".tray")) != tray
+      if pieces(tab) != before {
+        expect not has_pressed_ring
+        turns += 1
+      }
+
+      if has_menu { tab.press("escape") }
+      tab.press("b")
+    }
+  }
+
+  expect turns >= chain.pieces.size
 }
