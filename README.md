@@ -5,7 +5,7 @@ of another, such as a fish. Pin the pieces into one chain, and swing it from one
 
 - **Pin.** Click a ring to hinge two corners, and click again to take the hinge out.
 - **Swing.** Drag a piece round its pin, or click it to turn it a step. The red piece carries the
-  chain.
+  chain. A tap that turns a piece never changes a hinge, even if it brings a ring under the finger.
 - **Or fit first.** Lay the loose pieces in the outline, and pin them there. Only a whole chain
   counts.
 - **Close.** Once the chain makes the second figure, it loops, and goes on your shelf.

@@ -17,7 +17,13 @@ live vacated = game.board.homes().filter(
 )
 
 pub view Mat() {
-  <svg class="mat" viewBox={view_box(camera.bounds)} role="group" aria-label="The mat">
+  <svg
+    class="mat"
+    viewBox={view_box(camera.bounds)}
+    role="group"
+    aria-label="The mat"
+    on.pointerdown={hand.note_press(event.id)}
+  >
     <Ruling grid={@grid}/>
     <Outline kind="first-figure" name={game.puzzle.first.name} corners={game.puzzle.first.outline}/>
     <Outline kind="second-figure" name={game.puzzle.second.name} corners={game.board.outline}/>

@@ -3,6 +3,7 @@ import widgets/floating
 import widgets/menus
 import ./drawing { paint, pair_name, points_text, view_box }
 import ./game
+import ./hand
 import ./motion/vector { Bounds, Vector, drawn }
 import ./rules/board { Mark }
 import ./rules/chain { Hinge }
@@ -76,7 +77,7 @@ pub view Sockets() {
       tabindex="0"
       aria-label="{purpose} at {name}"
       aria-haspopup={if hinges.size > 1 { "menu" }}
-      on.click={press(socket)}
+      on.click={if hand.has_used(event) { hand.focus_chosen() } else { press(socket) }}
       // Enter may still be down from the button that sent the focus here.
       on.keydown.enter.prevent={if not event.repeat { press(socket) }}
       on.keydown.space.prevent={press(socket)}
