@@ -123,10 +123,38 @@ test "whatever changes the mat is one step of Undo, and nothing else is" {
   }
 }
 
-test "after a solve or Answer, Start over begins afresh" {
+test "after a solve, Start over begins afresh" {
   tab = pinned_heart()
-  if each(true, false) { swing_into_fish(tab) } else { tab.click("Answer") }
-  tab.click("Start over")
+  swing_into_fish(tab)
+  tab.click(each("Start over", "Try it again"))
+  expect tab.is_visible("0 of 2 hinges") and tab.is_disabled("Undo")
+}
+
+test "after Answer, Start over is one step of Undo, which brings back the player's own board" {
+  tab = open_tab("/")
+  tab.click("Pin red and yellow at corner 1")
+  tab.click("Pin red and blue at corner 6")
+  tab.press_in("The blue piece", "enter")
+  work = work_on_mat(tab)
+  tab.click("Answer")
+  tab.click(each("Start over", "Try it again"))
+  expect tab.is_visible("0 of 2 hinges") and tab.is_enabled("Undo")
+  tab.click("Undo")
+  expect work_on_mat(tab) == work and corners(tab, blue) != blue_at_home
+  tab.click("Undo")
+  wait(2s)
+  expect corners(tab, blue) == blue_at_home and tab.is_visible("2 of 2 hinges")
+  tab.click("Undo")
+  expect tab.is_visible("1 of 2 hinges")
+  tab.reload()
+  expect tab.is_visible("1 of 2 hinges") and tab.count(css(".shelf li")) == 0
+}
+
+test "Answer leaves nothing to undo on an untouched board, even if the window changes shape" {
+  tab = open_tab("/")
+  tab.click("Answer")
+  if each(false, true) { tab.resize(390, 800) }
+  tab.click("Try it again")
   expect tab.is_visible("0 of 2 hinges") and tab.is_disabled("Undo")
 }
 
