@@ -76,7 +76,15 @@ test "Start over is one step of Undo, with the earlier steps behind it" {
 }
 
 // These can't solve the first puzzle, since none of them pins the blue piece.
-type Move = ring | turn | go_back | hint | start_over | undo
+type Move =
+  | ring
+  | turn
+  | go_back
+  | hint
+  | start_over
+  | answer_and_start_over
+  | answer_and_retry
+  | undo
 
 fn make(tab: BrowserTab, move: Move) {
   ring = css("#socket--250-50")
@@ -86,13 +94,20 @@ fn make(tab: BrowserTab, move: Move) {
     :go_back => tab.press("b")
     :hint => tab.click("Hint")
     :start_over => tab.click(role(:button, "Start over"))
+    :answer_and_start_over | :answer_and_retry => {
+      tab.click("Answer")
+      for key in ["ctrl+z", "r", "b"] { tab.press(key) }
+      tab.click(
+        role(:button, if move == :answer_and_retry { "Try it again" } else { "Start over" })
+      )
+    }
     :undo => tab.press("ctrl+z")
   }
 }
 
 test "whatever changes the mat is one step of Undo, and nothing else is" {
   set_time_limit(240s)
-  var rng = random.new(each(0..4))
+  var rng = random.new(each(0..6))
   tab = open_tab("/")
   tab.set_frame_rate(10)
   untouched = work_on_mat(tab)
@@ -113,7 +128,7 @@ test "whatever changes the mat is one step of Undo, and nothing else is" {
     }
 
     if move == :hint { places_shown = min(places_shown + 1, 3) }
-    if move == :start_over {
+    if move is :start_over | :answer_and_start_over | :answer_and_retry {
       expect work == untouched
       places_shown = 0
     }
