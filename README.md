@@ -92,7 +92,8 @@ puzzle or starting over drops its board, and looking at the answer doesn't. If t
 to save a board, the game goes on and doesn't say so. Closing the tab drops them all.
 
 On an unfinished board, Start over is one step of Undo, which brings back the board and not the
-hints. On an untouched board it adds no step, and after a solve or Answer it clears Undo.
+hints. On an untouched board it adds no step. After Answer, it and "Try it again" do just what it
+would have done before, so Undo brings back the player's own board. After a solve, both clear Undo.
 
 ## The rules that it keeps
 

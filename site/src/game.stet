@@ -155,13 +155,19 @@ pub fn open(new_code: Code, take new_puzzle: Dissection) {
   begin(board_as_left())
 }
 
-// It may be a slip, so unless the game is over, Undo can bring the board back.
 pub fn start_over() {
-  empty = empty_board()
-  if @ending is not none { @history.clear() } else if @board != empty { @history.record(@board) }
+  match @ending {
+    none => set_board_aside()
+    some(ending) => if not ending.is_revealed { @history.clear() }
+  }
 
   drafts.forget(@code)
-  begin(empty)
+  begin(empty_board())
+}
+
+// Start over or Answer may be a slip, so Undo can bring back the board that it replaces.
+fn set_board_aside() {
+  if @board != empty_board() { @history.record(@board) }
 }
 
 fn begin(take opening: Board) {
@@ -181,6 +187,7 @@ pub fn give_hint() {
 pub fn show_answer() {
   if @ending is not none { return }
   if not @guide.follow_fit(@board) { _ = @guide.follow(@board.chain) }
+  set_board_aside()
   @board = Board(@guide.solution.chain, @board.outline)
   @ending = Ending { solution: @guide.solution, since: playback.seconds, is_revealed: true }
 }
