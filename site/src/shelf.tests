@@ -1,6 +1,6 @@
 import json
-import test_tabs { css, open_tab, wait }
-import ./playing { corners, pinned_heart, solve, swing_into_fish }
+import test_tabs { BrowserTab, css, open_tab, role, wait }
+import ./playing { corners, pinned_heart, puzzle_at, sentence, solve, swing_into_fish }
 import ./rules/keepsake { Keepsake }
 import ./rules/puzzles { Code }
 
@@ -35,6 +35,66 @@ test "hinges that close in two ways leave both solutions on the shelf" {
   }
 
   expect tab.is_visible("2 solutions")
+}
+
+fn solve_at(tab: BrowserTab, code: Str, rings: [(Str, Int)], turns: [(Str, Int)]) {
+  tab.visit("/?puzzle={code}")
+  for (pair, corner) in rings {
+    tab.click(css("[aria-label$='at corner {corner}']"))
+    if tab.count(role(:menuitem)) > 0 { tab.click("Pin {pair}") }
+  }
+
+  for (color, steps) in turns {
+    for _ in 0..steps { tab.press_in("The {color} piece", "enter") }
+  }
+
+  expect sentence(tab).starts_with("Solved!")
+}
+
+test "two addresses that look the same give one solution, and other colors give another" {
+  set_time_limit(120s)
+  tab = open_tab("/")
+  for code in ["3-2", "3-164"] {
+    rings = [("yellow and blue", 1), ("red and blue", 3)]
+    solve_at(tab, code, rings, [("blue", 1), ("yellow", 1)])
+    expect tab.is_visible("1 solution")
+  }
+
+  tab.visit("/?puzzle=classic")
+  expect tab.is_visible("1 solution")
+  tab.click(css(".shelf li button"))
+  expect tab.address() == "/?puzzle=3-164"
+  rings = [("red and blue", 1), ("yellow and blue", 3)]
+  solve_at(tab, "3-48", rings, [("blue", 3), ("yellow", 3)])
+  expect tab.is_visible("2 solutions")
+}
+
+test "the newer of two that are the same takes the older's place, at the front" {
+  set_time_limit(120s)
+  tab = open_tab("/")
+  rings = [("yellow and blue", 1), ("red and yellow", 2)]
+  solve_at(tab, "3-16", rings, [("yellow", 3), ("blue", 5)])
+  tab.visit("/?puzzle=3-34")
+  solve(tab, puzzle_at("3-34"))
+  solve_at(tab, "3-25", rings, [("yellow", 3), ("blue", 5)])
+  expect tab.texts(css(".shelf strong")) == ["triangle to crescent", "heart to fish"]
+  expect not (tab.stored(:local, "solutions") else panic("nothing was saved")).contains("3-16")
+  tab.click("Play triangle to crescent again")
+  expect tab.address() == "/?puzzle=3-25"
+}
+
+test "a shelf that was saved with a solution twice shows only the newer" {
+  tab = open_tab("/")
+  solution = puzzle_at("3-16")
+  saved = [
+    Keepsake(:fresh(3, 25), solution),
+    Keepsake(:fresh(3, 2), puzzle_at("3-2")),
+    Keepsake(:fresh(3, 16), solution),
+  ]
+  tab.store(:local, "solutions", json.encode(saved.list()))
+  expect tab.is_visible("2 solutions")
+  tab.click("Play triangle to crescent again")
+  expect tab.address() == "/?puzzle=3-25"
 }
 
 test "someone who comes back gets a fresh puzzle, and can play an old one again" {
