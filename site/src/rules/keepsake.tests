@@ -1,3 +1,6 @@
+import ./answers { every_answer }
+import ./grid { Placement }
+import ./polygon { bounds }
 import ./samples { every_kind }
 
 test "every kind of solution comes back as it was saved" {
@@ -28,6 +31,44 @@ test "an answer is the same any way up, and a damaged one is just another answer
   expect good.is_same_answer(Keepsake { ..good, turns: good.turns.map(turn => turn + spin) })
   expect not good.is_same_answer(Keepsake { ..good, turns: [] })
   expect not good.is_same_answer(Keepsake { ..good, turns: [-1, 2, 2, Int.max_value()] })
+}
+
+// The corners of some shapes, measured from the box round them all, and in no special order.
+fn picture(shapes: [Polygon]) -> List<List<(Int, Int)>> {
+  low = bounds(shapes.flatten()).0
+  shapes.map(shape => shape.map(corner => (corner.x - low.x, corner.y - low.y)).sorted())
+}
+
+// What a player sees: both figures, the pieces and hinges in the first, and the closed chain.
+fn pictures(solution: Dissection) -> List<List<List<(Int, Int)>>> {
+  chain = solution.chain
+  hinges = chain.hinges.sorted_by(it => (it.first, it.second))
+  closed = chain.laid(solution.closing)
+  upright = Placement { turn: -solution.closing[0].turn }
+  [
+    picture([solution.first.outline]),
+    picture([solution.second.outline]),
+    picture(chain.pieces + hinges.map(it => [it.at].list())),
+    [hinges.map(it => (it.first, it.second))],
+    picture(closed.map(shape => chain.grid.place_all(shape, upright))),
+  ]
+}
+
+test "any two answers are the same just when they look the same, whatever their addresses" {
+  set_time_limit(240s)
+  var answers = List<(Keepsake, List<List<List<(Int, Int)>>>)>()
+  for seed in List.filled_by(60, seed => seed) + [164] {
+    code = Code.fresh(3, seed)
+    for answer in every_answer(code.build()) {
+      answers.push((Keepsake(code, answer), pictures(answer)))
+    }
+  }
+
+  for (keepsake, seen) in answers {
+    for (other, other_seen) in answers {
+      expect keepsake.is_same_answer(other) == (seen == other_seen)
+    }
+  }
 }
 
 test "a saved solution that breaks a rule isn't restored" {
