@@ -83,8 +83,13 @@ puzzles of seven pieces, the slowest took 0.4 seconds in Chromium.
 
 ## What's kept
 
-The shelf lasts between visits. It has each solution once, and the same hinges closed in another
-way are another solution. One that's damaged is left off, and the rest stay.
+The shelf lasts between visits, and has each solution once. Solutions are the same, whatever their
+addresses, if their puzzles look the same and they have the same hinges, closed in the same way.
+Puzzles look the same if both figures lie the same way up, and the same pieces have the same places
+and colors in the first. So the same hinges closed in another way are another solution.
+
+The newer of two that are the same takes the older's place, at the front, and a shelf that was saved
+with both shows only the newer. One that's damaged is left off, and the rest stay.
 
 Each tab keeps its unfinished boards: the hinges, the pieces' places and their traces. They come
 back after a reload or a visit to another puzzle, though Undo and the hints start afresh. Solving a
@@ -129,8 +134,8 @@ tested:
 | Doing what hints say leads to a solve | A hinge to pin joins two pieces that aren't yet joined, and is in an answer with all the player's others. It says to swing only when the player's hinges are an answer's | That hints get there from any hinges, and that the controls can do as they say |
 | A hint follows a fit that can be hinged | There's a hint about the fit exactly when it can be hinged. It shows no new place, and names a match that can be pinned, from an answer with that fit and the player's hinges | That the page prefers this hint and moves no piece for it, and that Answer follows the fit too |
 | Places stay where they're shown | Except to suit a fit, a hint moves no place while the hinges fit the answer that it's showing. It says that places have moved exactly when it finds that a shown one has changed | Telling whether a place has changed, that as few move as can, and that a shown place isn't hidden again |
-| The shelf has each solution once | Two solutions of the same address count as one exactly when they differ only in which way up they lie. Those of different addresses never do, so the rule fails when two addresses open the same puzzle (see REVIEWS.md) | That the order of pinning makes no difference |
-| Nothing that's kept is lost | A board that's restored has the puzzle's pieces and the saved hinges and traces. Its pieces are where they were saved, if that keeps its pins together | That the shelf loses no solution, that each move is saved correctly, and that an undamaged board is restored at all |
+| The shelf has each solution once, and loses none that differs | Two solutions count as one exactly when their figures, pieces and hinges differ only in where each figure is drawn, and they close at the same angles. The address and the order of pinning make no difference. The shelf's list never has two that count as one, and leaves out a sound one only for a newer that's the same | That saving a solution removes no others, and that a sound one is restored at all |
+| Nothing that's kept is lost | A board that's restored has the puzzle's pieces and the saved hinges and traces. Its pieces are where they were saved, if that keeps its pins together | That each move is saved correctly, and that an undamaged board is restored at all |
 | An address always opens the same puzzle | | Every family of figures, Classic, and 482 addresses of each size are compared with a record. An edit to the search that changed only other addresses would be missed |
 | The two figures differ | | No two that can be paired are alike, even turned or in a mirror |
 
@@ -145,7 +150,8 @@ at run time, by the same proved check as the player's answer.
 ## The code
 
 - site/src/rules has the exact geometry, the chain, the searches for puzzles, hints and verdicts,
-  the mending of a fit, and the proved claims. The longer proofs are in its proofs folder.
+  the mending of a fit, when two solutions are the same, and the proved claims. The longer proofs
+  are in its proofs folder.
 - site/src/motion has the floats: dragging, springs and a solution's film.
 - site/src has the state (game, hand, camera, collection, drafts, playback) and the views.
 

@@ -4,9 +4,12 @@ import storage
 import ./rules/dissection { Dissection }
 import ./rules/keepsake { Keepsake }
 import ./rules/puzzles { Code }
+import ./rules/sameness { each_once }
 
 live saved = storage.slot("solutions", List<Keepsake>(), from_text: read_shelf)
-pub live solutions = @saved.value.filter_map(keepsake => keepsake.restore())
+
+// An earlier release saved a solution once for each address.
+pub live solutions = each_once(@saved.value.filter_map(keepsake => keepsake.restore()))
 
 // One solution that's damaged mustn't cost the player the rest.
 fn read_shelf(text: Str) -> List<Keepsake>? {

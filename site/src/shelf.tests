@@ -77,7 +77,8 @@ test "the newer of two that are the same takes the older's place, at the front" 
   tab.visit("/?puzzle=3-34")
   solve(tab, puzzle_at("3-34"))
   solve_at(tab, "3-25", rings, [("yellow", 3), ("blue", 5)])
-  expect tab.texts(css(".shelf strong")) == ["triangle to crescent", "heart to fish"]
+  expect tab.is_visible("2 solutions")
+  expect tab.name_of(css(".shelf li:first-child button")) == "Play triangle to crescent again"
   expect not (tab.stored(:local, "solutions") else panic("nothing was saved")).contains("3-16")
   tab.click("Play triangle to crescent again")
   expect tab.address() == "/?puzzle=3-25"
@@ -111,17 +112,19 @@ test "an answer that was revealed doesn't go on the shelf" {
   expect tab.is_visible("Each puzzle that you solve will keep swinging here.")
 }
 
-fn saved_classics(count: Int) -> Text {
-  json.encode(List.filled(count, Keepsake(:classic, Code.classic.build())))
+// The first 14 addresses of four pieces all look different.
+fn saved_shelf(count: Int) -> Text {
+  json.encode(List.filled_by(count, seed => Keepsake(:fresh(4, seed), Code.fresh(4, seed).build())))
 }
 
 test "a long shelf has pages" {
+  set_time_limit(120s)
   tab = open_tab("/")
-  tab.store(:local, "solutions", saved_classics(14))
+  tab.store(:local, "solutions", saved_shelf(14))
   expect tab.count(css(".shelf li")) == 12 and tab.is_disabled("Newer")
   tab.click("Older")
   expect tab.count(css(".shelf li")) == 2 and tab.is_disabled("Older")
-  tab.store(:local, "solutions", saved_classics(1))
+  tab.store(:local, "solutions", saved_shelf(1))
   expect tab.count(css(".shelf li")) == 1
 }
 
@@ -130,6 +133,13 @@ test "a damaged solution is left off the shelf" {
   good = json.encode(Keepsake(:classic, Code.classic.build()))
   damaged = good.replace("420", each("421", "9000000000000000"))
   tab.store(:local, "solutions", "[{damaged},{good}]")
+  expect tab.is_visible("1 solution")
+}
+
+test "a damaged solution doesn't hide a sound one that's otherwise the same" {
+  tab = open_tab("/")
+  good = json.encode(Keepsake(:classic, Code.classic.build()))
+  tab.store(:local, "solutions", "[{good.replace("classic", "8-1")},{good}]")
   expect tab.is_visible("1 solution")
 }
 
@@ -150,13 +160,15 @@ test "whatever becomes of any field of one solution, its neighbors stay on the s
   set_time_limit(120s)
   tab = open_tab("/")
   heart = json.encode(Keepsake(:fresh(3, 34), Code.fresh(3, 34).build()))
+  tiara = json.encode(Keepsake(:fresh(3, 2), Code.fresh(3, 2).build()))
   classic = json.encode(Keepsake(:classic, Code.classic.build()))
   fields = Set.of(classic.split_text(`":`).list().filter_map(before => before.cut_last('"').1))
   for field in fields {
     for junk in ["null", "-1", "1e99", `"hexagonal"`, "[]", "[[]]", "\{}"] {
       damaged = classic.replace("\"{field}\":", "\"{field}\":{junk},\"was\":")
-      tab.store(:local, "solutions", "[{heart},{damaged},{junk},{heart}]")
-      expect tab.count("Play heart to fish again") == 2
+      tab.store(:local, "solutions", "[{heart},{damaged},{junk},{tiara}]")
+      expect tab.count("Play heart to fish again") == 1
+      expect tab.count("Play tiara to table again") == 1
     }
   }
 }

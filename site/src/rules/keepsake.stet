@@ -5,6 +5,7 @@ import ./dissection { Dissection, Figure }
 import ./grid { Grid, Point }
 import ./polygon { Polygon }
 import ./puzzles { Code, fewest_pieces, most_pieces }
+import ./sameness { are_same }
 
 // No figure comes near this, and sums of such numbers can't overflow.
 const largest_coordinate = 10_000
@@ -35,20 +36,12 @@ pub fn Keepsake.new(code: Code, solution: Dissection) -> Keepsake {
 
 // One answer takes another's place on the shelf only if this is true.
 pub fn Keepsake.is_same_answer(self, other: Keepsake) -> Bool {
-  // They differ in nothing but which way up the whole chain lies.
   claim result
-    == (Keepsake { ..self, turns: other.turns } == other
-      and @turns.size == other.turns.size
-      and every piece, turn in @turns {
-        @grid.is_same_turn(turn - @turns[0], other.turns[piece] - other.turns[0])
-      })
+    == (@restore() is some((_, one)) and other.restore() is some((_, two)) and are_same(one, two))
 
-  @upright() == other.upright()
-}
-
-// The same answer, turned as a whole so that its first piece has no turn.
-fn Keepsake.upright(self) -> Keepsake {
-  Keepsake { ..self, turns: @turns.map(turn => @grid.steps_between(@turns[0], turn)) }
+  // Restoring is slow, and the names tell nearly all of a shelf apart.
+  if @first.name != other.first.name or @second.name != other.second.name { return false }
+  @restore() is some((_, one)) and other.restore() is some((_, two)) and are_same(one, two)
 }
 
 // What's saved may have been damaged, so it has to pass the same test as a new answer.

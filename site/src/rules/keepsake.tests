@@ -17,12 +17,12 @@ test "every kind of solution comes back as it was saved" {
   expect restored.closing == solution.closing
 }
 
-test "an answer is the same whatever order it was pinned in, but not in another puzzle" {
+test "an answer is the same whatever order it was pinned in, and whatever its address" {
   solution = Code.classic.build()
   backward = pinned(:square, solution.chain.pieces, solution.chain.hinges.reversed())
   again = solution.rehinged(backward, solution.turns()) else panic("an answer was refused")
   expect Keepsake(:classic, solution).is_same_answer(Keepsake(:classic, again))
-  expect not Keepsake(:classic, solution).is_same_answer(Keepsake(:fresh(4, 0), again))
+  expect Keepsake(:classic, solution).is_same_answer(Keepsake(:fresh(4, 0), again))
 }
 
 test "an answer is the same any way up, and a damaged one is just another answer" {
