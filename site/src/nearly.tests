@@ -202,3 +202,49 @@ test "the whole button is in view, and the mat keeps its size as it comes and go
   tab.click(button)
   expect sentence(tab) == can_be_hinged and tab.bounding_box(css(".mat")) == mat
 }
+
+// The ribbon, laid so that the button shows.
+fn nearly_ribbon(width: Int, height: Int, has_touch: Bool) -> BrowserTab {
+  tab = open_blank_tab()
+  if has_touch { tab.add_touch_screen() }
+  tab.resize(width, height)
+  tab.visit("/?puzzle=3-0")
+  tab.set_frame_rate(4)
+  lay(tab, "3-0", [0, 0, 0])
+  tab
+}
+
+// Presses a point of the window, whatever is there and however the page has scrolled.
+fn press_at(tab: BrowserTab, x: F64, y: F64, has_touch: Bool) {
+  page = tab.bounding_box(css("html"))
+  if has_touch {
+    tab.finger_down(css("html"), x - page.x, y - page.y)
+    tab.finger_up()
+  } else {
+    tab.point_at(css("html"), x - page.x, y - page.y)
+    tab.pointer_down()
+    tab.pointer_up()
+  }
+}
+
+test "pressing the button twice is one move, and Back to pinning works a little later" {
+  set_time_limit(240s)
+  (width, height) = each((390, 800), (1024, 768))
+  has_touch = each(false, true)
+  tab = nearly_ribbon(width, height, has_touch)
+  before = pieces(tab)
+  box = tab.bounding_box(button)
+  for _ in 0..2 {
+    press_at(tab, box.x + box.width / 2.0, box.y + box.height / 2.0, has_touch)
+    wait(400ms)
+  }
+
+  expect sentence(tab) == can_be_hinged
+  expect pieces(tab)[0] != before[0] and pieces(tab)[1..] == before[1..]
+  tab.click("Undo")
+  expect pieces(tab) == before
+  tab.click(button)
+  wait(2s)
+  tab.click("Back to pinning")
+  expect tab.is_disabled("Back to pinning") and sentence(tab).starts_with("Click a ring")
+}
