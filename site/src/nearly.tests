@@ -215,16 +215,17 @@ fn nearly_ribbon(width: Int, height: Int, has_touch: Bool) -> BrowserTab {
 }
 
 // Presses a point of the window, whatever is there and however the page has scrolled.
-fn press_at(tab: BrowserTab, x: F64, y: F64, has_touch: Bool) {
+fn press_at(tab: BrowserTab, x: F64, y: F64, has_touch: Bool, held: Duration = 0s) {
   page = tab.bounding_box(css("html"))
   if has_touch {
     tab.finger_down(css("html"), x - page.x, y - page.y)
-    tab.finger_up()
   } else {
     tab.point_at(css("html"), x - page.x, y - page.y)
     tab.pointer_down()
-    tab.pointer_up()
   }
+
+  wait(held)
+  if has_touch { tab.finger_up() } else { tab.pointer_up() }
 }
 
 test "pressing the button twice is one move, and Back to pinning works a little later" {
@@ -247,4 +248,43 @@ test "pressing the button twice is one move, and Back to pinning works a little 
   wait(2s)
   tab.click("Back to pinning")
   expect tab.is_disabled("Back to pinning") and sentence(tab).starts_with("Click a ring")
+}
+
+// In the shortest window, the page scrolls to the ring that gets the focus.
+test "for a second, no press where the button was changes anything, in any window" {
+  set_time_limit(240s)
+  (width, height) = each((360, 740), (740, 260), (900, 700), (1280, 800))
+  has_touch = each(false, true)
+  tab = nearly_ribbon(width, height, has_touch)
+  before = pieces(tab)
+  tab.focus(button)
+  box = tab.bounding_box(button)
+  (left, right) = (box.x + 4.0, box.x + box.width - 4.0)
+  (top, bottom) = (box.y + 4.0, box.y + box.height - 4.0)
+  press_at(tab, (left + right) / 2.0, (top + bottom) / 2.0, has_touch)
+  for (x, y) in [(left, top), (right, bottom), (left, bottom), (right, top)] {
+    wait(200ms)
+    press_at(tab, x, y, has_touch)
+  }
+
+  // This one begins within the second, and ends after it.
+  wait(150ms)
+  press_at(tab, (left + right) / 2.0, (top + bottom) / 2.0, has_touch, held: 100ms)
+  expect sentence(tab) == can_be_hinged and tab.is_visible("0 of 2 hinges")
+  expect tab.is_focused(css("[aria-label$='at corner 1 of the ribbon']"))
+  tab.click("Undo")
+  expect pieces(tab) == before
+}
+
+test "the other controls work at once after the button, and its place does after a second" {
+  set_time_limit(120s)
+  tab = nearly_ribbon(390, 800, true)
+  tab.tap(button)
+  tab.tap(outline_rings(tab)[0])
+  expect tab.is_visible("1 of 2 hinges")
+  tab.tap("Undo")
+  expect tab.is_visible("0 of 2 hinges")
+  wait(1s)
+  tab.tap("Back to pinning")
+  expect tab.is_disabled("Back to pinning")
 }
