@@ -59,6 +59,9 @@ Like any other move, it leaves the player's hinges in, and their corners togethe
 that keeps them all. If every way would pull one apart, nothing moves, and the sentence asks the
 player to take out a marked hinge. It asks for as few as will do, one at a time.
 
+For a second after the button has moved pieces, a press where it was in the window changes nothing,
+by mouse or by touch. The keys and the rest of the page work at once.
+
 In a narrow window, "Back to pinning" shows just its icon while the button is there. A press on the
 fit that's hardest to judge, in 7-126, took 0.13 seconds in Chromium, measured by hand.
 

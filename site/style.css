@@ -97,6 +97,7 @@ main { max-width: 78rem; margin: 0 auto; padding: 0 1.5rem 3rem }
 @keyframes flash { 25% { stroke-width: 34 } }
 
 .aids, .moves, .turner { display: flex; flex: none; gap: 0.4rem }
+.shield { position: fixed; z-index: 1 }
 .turner button { color: var(--paint) }
 
 .socket { cursor: pointer }

@@ -1,5 +1,6 @@
 // The mat, with the puzzle's title above it and the next thing to do below.
 import icons { Icon }
+import page
 import ./advice { advice }
 import ./chooser
 import ./drawing { paint }
@@ -10,6 +11,9 @@ import ./sockets
 
 live pinned = game.board.chain.hinges.size
 live needed = game.board.chain.pieces.size - 1
+
+// Where "Do it for me" was, for a second after it has moved pieces.
+var shielded: page.Rect? = none
 
 pub view Bench() {
   <section tabindex="-1" class="bench dark" class.finished={game.ending is not none}>
@@ -33,6 +37,7 @@ pub view Bench() {
     <footer>
       <p role="status">{advice()}</p>
       if game.ending is none { <Moves/> } else { <Afterward/> }
+      <Shield/>
     </footer>
   </section>
 }
@@ -42,9 +47,7 @@ view Moves() {
 
   <div class="moves">
     if game.fit is some(:nearly(_)) {
-      <button class="primary mend" on.click={if game.mend_fit() { sockets.focus_outline() }}>
-        "Do it for me"
-      </button>
+      <button class="primary mend" on.click={mend()}>"Do it for me"</button>
     }
     <div class="turner {paint(hand.chosen).name}">
       <IconButton
@@ -68,6 +71,38 @@ view Moves() {
       <Icon name={icons.pin}/><span class="word">"Back to pinning"</span>
     </button>
   </div>
+}
+
+fn mend() {
+  place = page.rect(".mend") else panic("the button isn't drawn")
+  if game.mend_fit() {
+    shield(place)
+    sockets.focus_outline()
+  }
+}
+
+action shield(place: page.Rect) {
+  restart if running
+
+  @shielded = place
+  await sleep(1s)
+  @shielded = none
+}
+
+// Takes a second press, which would land on whatever has come in the button's place. A finger that
+// lifts after the shield has gone would still click, so its touch is canceled as it begins.
+view Shield() {
+  place = @shielded else return
+
+  <div
+    class="shield"
+    style.left="{place.x}px"
+    style.top="{place.y}px"
+    style.width="{place.width}px"
+    style.height="{place.height}px"
+    on.mousedown={event.prevent_default()}
+    on.touchstart={event.prevent_default()}
+  ></div>
 }
 
 view Afterward() {
