@@ -1,6 +1,7 @@
 // Fitting the loose pieces into the outline first, and pinning them there.
 import test_tabs { BrowserTab, css, open_tab, role, wait }
 import ./motion/rig { mean }
+import ./motion/vector { Vector, drawn }
 import ./playing {
   corners, drag, exact_corners, lay, lay_anvil, lay_fit, lay_piece, marked_ring, middle,
   open_slowly, outline_rings, pieces, puzzle_at, sentence,
@@ -237,4 +238,22 @@ test "with a fit that can't be hinged as it lies, hints show places and then go 
 
   tab.click("Hint")
   expect sentence(tab).starts_with("Pin ") and tab.is_disabled("Back to pinning")
+}
+
+test "a turned diamond goes into the hole of its shape, and stays there after a reload" {
+  set_time_limit(120s)
+  (tab, puzzle) = (open_slowly("5-848258"), puzzle_at("5-848258"))
+  fit = fits_with(puzzle, [2, 3, 1, 2, 0])[0]
+  lay_fit(tab, puzzle, fit[..4])
+  shift = exact_corners(tab, ".second-figure")[0] - Vector.of(:square, puzzle.second.outline[0])
+  hole = mean(drawn(:square, puzzle.chain.laid(fit)[4])) + shift
+  tab.click("The purple piece")
+  wait(2s)
+  held = mean(exact_corners(tab, ".mat .piece.purple"))
+  drag(tab, (held.x, held.y), (hole.x, hole.y))
+  expect sentence(tab) == "Nearly. Keep this pattern, and turn purple."
+  tab.reload()
+  expect sentence(tab) == "Nearly. Keep this pattern, and turn purple."
+  tab.click("Do it for me")
+  expect sentence(tab) == "This fit can be hinged. Click its rings to make one chain."
 }
