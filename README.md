@@ -21,6 +21,13 @@ It's written in Stet, whose pages are experimental, and has only been tried in C
     stet test           # runs the tests, some of them in Chromium
     stet release        # writes the site to site/dist
 
+## Dropping a piece
+
+A piece that's let go clicks to the nearest place on the grid. But a loose piece that's dragged onto
+a hole that it exactly fills goes in, in either figure, even if that's half a cell off the grid. It
+may miss by as much as for any other place, which is about half a cell. So may the piece that carries
+a chain. The keys, and a click that turns a piece, take no notice of holes.
+
 ## Pinning in the outline
 
 Two pieces match at a point if both count as in the outline, each has a corner there, and those two
@@ -128,6 +135,9 @@ tested:
 | A fit that can be hinged leads to a solve | Once every match is pinned or would be refused, whichever were chosen, the chain is whole and fills the outline | That the same rings stay as they're pinned |
 | "Do it for me" does just what the verdict says | It acts only on "Nearly". It moves no piece that the verdict didn't name, and changes no hinge. A hinge that it asks to have taken out is one of the player's. That the new fit has the same cut lines and can be hinged is checked on every press, by a proved check | That it always finds a way, and the check never fails. That it asks for a hinge only when it must, and for as few as will do |
 | A move changes only what it should | No move changes a piece's shape. Pinning or unpinning leaves the other hinges, and no other move changes any | Undo, Start over and Answer, which replace the board |
+| A tap that turns a piece never changes a hinge | | Taps beside every shared corner of three puzzles, on Chromium's emulated touch screen |
+| Undo brings back an unfinished board | | Random mixes of moves, Answer, "Try it again" and Start over |
+| A piece goes into a hole that it exactly fills | | Every piece and turn that suits each hole, in both figures of 15 puzzles |
 | Pinned corners never separate | They're at the same point on every board and in every answer | That they stay together during a drag or a loop |
 | Pieces are never mirrored | Wherever a chain is laid, no piece is mirrored or stretched | The same during a drag or a loop |
 | An answer fills both outlines without overlap | In every puzzle and answer, the pieces leave no gap or overlap, however thin, and nothing sticks out. The answer that a player is given has their own chain and angles, and the puzzle's figures | |

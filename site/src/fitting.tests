@@ -254,6 +254,11 @@ test "a turned diamond goes into the hole of its shape, and stays there after a 
   expect sentence(tab) == "Nearly. Keep this pattern, and turn purple."
   tab.reload()
   expect sentence(tab) == "Nearly. Keep this pattern, and turn purple."
+
+  // The keys keep to whole cells.
+  for key in ["up", "down"] { tab.press_in("The purple piece", key) }
+  expect sentence(tab).starts_with("4 of 5 in the bell.")
+  for _ in 0..2 { tab.click("Undo") }
   tab.click("Do it for me")
   expect sentence(tab) == "This fit can be hinged. Click its rings to make one chain."
 }

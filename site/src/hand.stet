@@ -3,7 +3,7 @@ import ./game
 import ./motion/handling { Grip }
 import ./motion/rig { Pose }
 import ./motion/vector { Vector }
-import ./rules/grid { Point, cell_side }
+import ./rules/grid { Placement, Point, cell_side }
 
 // A press that stays within this distance is a tap.
 const tap_range = 12.0
@@ -52,7 +52,8 @@ pub fn release(pointer_id: Int, is_backward: Bool) {
   ended = @drag else return
   if ended.pointer_id != pointer_id { return }
   if ended.has_moved {
-    put_down(ended.grip.piece, ended.pose)
+    first_figure = game.puzzle.first.outline
+    put_down(handling.settle_drop(game.rig, ended.pose, ended.grip.piece, game.board, first_figure))
   } else {
     turn(ended.grip.piece, is_backward)
   }
@@ -76,17 +77,17 @@ task cancel_stale_drag {
 pub fn turn(piece: Int, is_backward: Bool) {
   var turned = resting_pose()
   handling.turn(game.rig, edit turned, piece, if is_backward { -1 } else { 1 })
-  put_down(piece, turned)
+  put_down(handling.settle(game.rig, turned, piece, game.board))
 }
 
 pub fn slide(piece: Int, across: Int, down: Int) {
   var slid = resting_pose()
   step = Point { x: across * cell_side, y: down * cell_side }
   handling.slide(game.rig, edit slid, piece, Vector.of(game.board.chain.grid, step))
-  put_down(piece, slid)
+  put_down(handling.settle(game.rig, slid, piece, game.board))
 }
 
-fn put_down(piece: Int, last_pose: Pose) {
-  game.move_to(handling.settle(game.rig, last_pose, piece, game.board))
+fn put_down(wanted: [Placement]) {
+  game.move_to(wanted)
   @drag = none
 }

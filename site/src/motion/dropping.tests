@@ -8,7 +8,7 @@ import ../rules/grid { Placement, Point }
 import ../rules/polygon { fills, first_corner }
 import ../rules/puzzles { Code }
 import ../rules/samples { every_kind }
-import ./handling { settle }
+import ./handling { settle_drop }
 import ./rig { Rig }
 import ./scene { placed_outline }
 import ./vector { Vector }
@@ -30,9 +30,9 @@ fn filled(puzzle: Dissection, is_in_outline: Bool) -> Board {
   board
 }
 
-fn with_pieces_aside(take board: Board, pieces: [Int]) -> Board {
+fn with_piece_aside(take board: Board, piece: Int) -> Board {
   var wanted = copy board.placements
-  for piece in pieces { wanted[piece] = aside }
+  wanted[piece] = aside
   board.move_to(wanted)
   board
 }
@@ -51,13 +51,19 @@ fn ways_to_fill(hole: [Point], chain: Chain) -> List<(Int, Placement)> {
   ways
 }
 
-fn dropped(board: Board, piece: Int, near: Placement, miss: (F64, F64)) -> Board {
+fn dropped(
+  puzzle: Dissection,
+  board: Board,
+  piece: Int,
+  near: Placement,
+  miss: (F64, F64),
+) -> Board {
   rig = Rig(board.chain)
   var wanted = copy board.placements, after = board
   wanted[piece] = near
   var pose = rig.pose(wanted)
   pose[piece].middle += Vector { x: miss.0, y: miss.1 }
-  after.move_to(settle(rig, pose, piece, board))
+  after.move_to(settle_drop(rig, pose, piece, board, puzzle.first.outline))
   after
 }
 
@@ -79,14 +85,23 @@ test "a loose piece goes into any hole that it exactly fills, and is saved there
 
       var board = full
       board.move_to(start)
-      for from in [board, with_pieces_aside(board, [piece])] {
+      for from in [board, with_piece_aside(board, piece)] {
         for miss in misses {
-          after = dropped(from, piece, way, miss)
-          expect after.placements[piece] == way
+          after = dropped(puzzle, from, piece, way, miss)
+          expect after.placements[piece] == way and after.fitted().size == full.fitted().size
           draft = json.decode<Draft>(json.encode(Draft(after, puzzle)))
           expect draft.restore(puzzle)?.placements == after.placements
         }
       }
     }
+  }
+}
+
+test "a hole draws in no piece that's dropped nearer to the next cell" {
+  puzzle = Code.fresh(5, 848258).build()
+  board = filled(puzzle, true)
+  for (piece, way) in ways_to_fill(board.chain.laid(board.placements)[4], board.chain) {
+    landed = dropped(puzzle, board, piece, way, each((60.0, 0.0), (0.0, -60.0))).placements[piece]
+    expect landed != way and landed.shift.x % 100 == 0 and landed.shift.y % 100 == 0
   }
 }

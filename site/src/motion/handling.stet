@@ -1,7 +1,9 @@
 // What a hand can do to a chain: pull it, turn a piece, slide it, and let it go.
 import ../rules/board { Board }
-import ../rules/grid { Placement, cell_side }
+import ../rules/grid { Placement, Point, cell_side }
+import ../rules/holes { holes_for }
 import ../rules/links { Link }
+import ../rules/polygon { Polygon }
 import ../rules/room { Room }
 import ./rig { Rig, Stance }
 import ./vector { Vector, rounded }
@@ -81,10 +83,40 @@ pub fn settle(rig: Rig, pose: [Stance], piece: Int, board: Board) -> List<Placem
       rounded(pose[other].angle / rig.step_angle()).floor_mod(rig.chain.grid.steps)
   }
 
-  turned_middle = rig.middles[handle].turned(F64(wanted[handle].turn) * rig.step_angle())
-  wanted[handle] =
-    resting_place(board, handle, wanted[handle].turn, pose[handle].middle - turned_middle)
+  steps = wanted[handle].turn
+  wanted[handle] = resting_place(board, handle, steps, shift_of(rig, pose, handle, steps))
   wanted
+}
+
+// The same for a piece that's been dragged. Unless it hangs from a pin, it goes into a hole that it
+// exactly fills, from as far as it would go to a place on the grid.
+pub fn settle_drop(
+  rig: Rig,
+  pose: [Stance],
+  piece: Int,
+  board: Board,
+  first_figure: Polygon,
+) -> List<Placement> {
+  var wanted = settle(rig, pose, piece, board)
+  if rig.chain.handles[piece] != piece { return wanted }
+  (grid, steps) = (rig.chain.grid, wanted[piece].turn)
+  shape = grid.place_all(rig.chain.pieces[piece], Placement { turn: steps })
+  var others = List<Polygon>()
+  for other, corners in board.chain.laid(board.placements) {
+    if rig.chain.handles[other] != piece { others.push(corners) }
+  }
+
+  shift = shift_of(rig, pose, piece, steps)
+  nearest = holes_for(shape, [first_figure, board.outline], others)
+    .filter(hole => (shift - Vector.of(grid, hole)).on_grid(grid, cell_side) == Point {})
+    .min_by(hole => (shift - Vector.of(grid, hole)).length())
+  if nearest is some(hole) { wanted[piece].shift = hole }
+  wanted
+}
+
+// How far a piece has slid in this pose, if it's turned by these steps.
+fn shift_of(rig: Rig, pose: [Stance], piece: Int, steps: Int) -> Vector {
+  pose[piece].middle - rig.middles[piece].turned(F64(steps) * rig.step_angle())
 }
 
 // The nearest place on the grid. Dudeney's square isn't on the grid, so its corners draw a piece
