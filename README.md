@@ -25,8 +25,8 @@ It's written in Stet, whose pages are experimental, and has only been tried in C
 
 A piece that's let go clicks to the nearest place on the grid. But a loose piece that's dragged onto
 a hole that it exactly fills goes in, in either figure, even if that's half a cell off the grid. It
-may miss by as much as for any other place, which is about half a cell. So may the piece that carries
-a chain. The keys, and a click that turns a piece, take no notice of holes.
+may miss by as much as for any other place, which is about half a cell. A piece that carries a chain
+goes in too. The keys, and a click that turns a piece, take no notice of holes.
 
 ## Pinning in the outline
 
@@ -38,6 +38,9 @@ figure keeps a faint drawing of each piece that's away.
 Of two pieces that overlap in the outline, only one counts, and a loose piece counts before one that
 hangs from a pin. So pinning a piece that has another lying on it can hide its rings until that one
 is moved.
+
+The outline moves when the window turns from wide to tall, or back. It takes along only the pieces
+that count as in it, with whatever is pinned to them.
 
 When all the pieces fit and the chain isn't whole, the sentence under the mat is the first of these
 that applies. A hint or a refusal replaces it until the next move.
@@ -62,9 +65,9 @@ sentence's place. It turns and swaps just the pieces that the verdict names, so 
 pattern can be hinged. That's a move like any other, and it pins nothing. The focus then goes to the
 outline's first ring, so a ring takes only a fresh press of Enter, and not one that's being held.
 
-Like any other move, it leaves the player's hinges in, and their corners together. So it picks a way
-that keeps them all. If every way would pull one apart, nothing moves, and the sentence asks the
-player to take out a marked hinge. It asks for as few as will do, one at a time.
+It never takes out a hinge, or parts one's corners. So it picks a way that keeps them all. If every
+way would pull one apart, nothing moves: it marks a hinge that's in the way, and the sentence asks
+the player to take that out. It asks for as few as will do, one at a time.
 
 For a second after the button has moved pieces, a press where it was in the window changes nothing,
 by mouse or by touch. The keys and the rest of the page work at once.
@@ -96,15 +99,17 @@ puzzles of seven pieces, the slowest took 0.4 seconds in Chromium.
 The shelf lasts between visits, and has each solution once. Solutions are the same, whatever their
 addresses, if their puzzles look the same and they have the same hinges, closed in the same way.
 Puzzles look the same if both figures lie the same way up, and the same pieces have the same places
-and colors in the first. So the same hinges closed in another way are another solution.
+and colors in the first. So the same hinges closed in another way are another solution. So is one
+pin through three pieces, if other pairs were pinned.
 
 The newer of two that are the same takes the older's place, at the front, and a shelf that was saved
 with both shows only the newer. One that's damaged is left off, and the rest stay.
 
 Each tab keeps its unfinished boards: the hinges, the pieces' places and their traces. They come
-back after a reload or a visit to another puzzle, though Undo and the hints start afresh. Solving a
-puzzle or starting over drops its board, and looking at the answer doesn't. If the browser refuses
-to save a board, the game goes on and doesn't say so. Closing the tab drops them all.
+back after a reload or a visit to another puzzle, though Undo and the hints start afresh. Pressing
+"Classic" while it's open counts as a new visit. Solving a puzzle or starting over drops its board,
+and looking at the answer doesn't. If the browser refuses to save a board, the game goes on with no
+warning. Closing the tab drops them all.
 
 On an unfinished board, Start over is one step of Undo, which brings back the board and not the
 hints. On an untouched board it adds no step. After Answer, it and "Try it again" do just what it
