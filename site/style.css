@@ -97,8 +97,10 @@ main { max-width: 78rem; margin: 0 auto; padding: 0 1.5rem 3rem }
 @keyframes flash { 25% { stroke-width: 34 } }
 
 .aids, .moves, .turner { display: flex; flex: none; gap: 0.4rem }
-.shield { position: fixed; z-index: 1 }
 .turner button { color: var(--paint) }
+
+/* A button shrinks a little while it's pressed, which is when its shield is measured. */
+.shield { position: fixed; z-index: 1; box-sizing: content-box; margin: -2px; padding: 2px }
 
 .socket { cursor: pointer }
 .socket .reach { fill: transparent }

@@ -259,8 +259,8 @@ test "for a second, no press where the button was changes anything, in any windo
   before = pieces(tab)
   tab.focus(button)
   box = tab.bounding_box(button)
-  (left, right) = (box.x + 4.0, box.x + box.width - 4.0)
-  (top, bottom) = (box.y + 4.0, box.y + box.height - 4.0)
+  (left, right) = (box.x + 0.2, box.x + box.width - 0.2)
+  (top, bottom) = (box.y + 0.2, box.y + box.height - 0.2)
   press_at(tab, (left + right) / 2.0, (top + bottom) / 2.0, has_touch)
   for (x, y) in [(left, top), (right, bottom), (left, bottom), (right, top)] {
     wait(200ms)
