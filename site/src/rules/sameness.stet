@@ -12,7 +12,7 @@ pub fn each_once(solutions: [(Code, Dissection)]) -> List<(Code, Dissection)> {
     every earlier in 0..later { not are_same(result[earlier].1, result[later].1) }
   }
 
-  claim loses_none(solutions, result)
+  claim loses_none(solutions, result) and every kept in result { solutions.has(kept) }
 
   var distinct = List<(Code, Dissection)>()
   for i, it in solutions {
