@@ -2,7 +2,10 @@ import math { tau }
 import test_tabs { BrowserTab, css, open_tab, role, wait }
 import ./drawing { Paint }
 import ./motion/vector { rounded }
-import ./playing { corners, exact_corners, number, pinned_heart }
+import ./playing {
+  blue, blue_at_home, blue_in_fish, corner_at, corners, exact_corners, middle, pinned_heart, pins,
+  press_ring, ring_at, sentence,
+}
 
 with test_tabs
 
@@ -17,7 +20,7 @@ test "hints show each piece's place, and then lead from wrong hinges to right on
   )
   expect tab.count(css(".hinted")) == 1
   for _ in 0..3 { tab.click("Hint") }
-  expect corners(tab, ".hinted.blue") == [(200, 100), (300, 200), (200, 300)]
+  expect corners(tab, ".hinted.blue") == blue_in_fish
   expect tab.has_text(role(:status), "Take out the marked hinge, between red and blue.")
   expect tab.attribute(css(".beacon"), "cx") == "-100"
   tab.click("Unpin red and blue at corner 6")
@@ -46,30 +49,13 @@ test "the answer replaces wrong hinges, and plays from the first figure" {
   tab.click("Answer")
   expect tab.is_visible("Here's one way the heart swings into the fish.")
   wait(1s)
-  expect corners(tab, ".mat .piece.blue") == [(-100, 300), (-200, 400), (-300, 300)]
+  expect corners(tab, blue) == blue_at_home
   wait(4.6s)
-  expect corners(tab, ".mat .piece.blue") == [(200, 100), (300, 200), (200, 300)]
+  expect corners(tab, blue) == blue_in_fish
   expect tab.is_visible("2 of 2 hinges") and tab.is_disabled("Hint")
 }
 
 const can_make_ribbon = "Your hinges can make the ribbon."
-
-fn ring(corner: Int) -> Text { "[aria-label$='at corner {corner}']" }
-
-// The verb is "Pin" or "Unpin". Where three corners meet, a menu asks which two.
-fn press_ring(tab: BrowserTab, corner: Int, verb: Str, pair: Str) {
-  tab.click(css(ring(corner)))
-  if tab.count(role(:menuitem)) > 0 { tab.click("{verb} {pair}") }
-}
-
-fn middle(tab: BrowserTab, circle: Str) -> (Int, Int) {
-  (
-    rounded(number(tab.attribute(css(circle), "cx"))),
-    rounded(number(tab.attribute(css(circle), "cy"))),
-  )
-}
-
-fn corner_at(tab: BrowserTab, corner: Int) -> (Int, Int) { middle(tab, "{ring(corner)} .ring") }
 
 fn marked_corner(tab: BrowserTab) -> Int {
   all = List.filled_by(tab.count(css(".socket")), i => i + 1)
@@ -79,12 +65,12 @@ fn marked_corner(tab: BrowserTab) -> Int {
 
 fn take_hint(tab: BrowserTab) -> Text {
   tab.click("Hint")
-  tab.texts(css(".bench [role=status]"))[0]
+  sentence(tab)
 }
 
 test "hints follow a hinge that the puzzle's own answer doesn't have" {
   tab = open_tab("/?puzzle=3-0")
-  press_ring(tab, 3, "Pin", "red and yellow")
+  press_ring(tab, ring_at(3), "Pin red and yellow")
   for color in ["red", "yellow", "blue"] {
     expect take_hint(tab)
       == "{can_make_ribbon} The outline now shows a place for the {color} piece."
@@ -97,15 +83,15 @@ test "hints follow a hinge that the puzzle's own answer doesn't have" {
 test "the answer has the player's hinge, though their chain isn't whole" {
   tab = open_tab("/?puzzle=3-0")
   expected = [3, 1].map(corner => corner_at(tab, corner))
-  press_ring(tab, 3, "Pin", "red and yellow")
+  press_ring(tab, ring_at(3), "Pin red and yellow")
   tab.click("Answer")
   wait(1s)
-  expect [1, 2].map(nth => middle(tab, ".mat .hinge:nth-child({nth} of .hinge) .pin")) == expected
+  expect pins(tab) == expected
 }
 
 test "one hinge that no answer has gets a verdict, and has to come out" {
   tab = open_tab("/?puzzle=3-34")
-  press_ring(tab, 6, "Pin", "red and blue")
+  press_ring(tab, ring_at(6), "Pin red and blue")
   expect take_hint(tab)
     == "These hinges can't make the fish. The outline now shows a place for the red piece."
   for _ in 0..2 { tab.click("Hint") }
@@ -125,11 +111,11 @@ test "the places move only when they have to, and then the hint says so" {
   }
 
   shown = places(tab)
-  press_ring(tab, 4, "Pin", "red and yellow")
+  press_ring(tab, ring_at(4), "Pin red and yellow")
   expect take_hint(tab).starts_with("{can_make_ribbon} Pin ")
   expect places(tab) == shown and marked_corner(tab) == 2
-  press_ring(tab, 4, "Unpin", "red and yellow")
-  press_ring(tab, 3, "Pin", "red and yellow")
+  press_ring(tab, ring_at(4), "Unpin red and yellow")
+  press_ring(tab, ring_at(3), "Pin red and yellow")
   expect take_hint(tab)
     == "{can_make_ribbon} The places have moved to suit your hinges. Pin red and blue at the marked corner."
   expect places(tab) != shown and marked_corner(tab) == 1
@@ -154,7 +140,7 @@ test "doing as the hints say solves seven pieces, and keeps a hinge that half of
   tab = open_tab("/?puzzle=7-227120")
   tab.set_frame_rate(10)
   verdict = "Your hinges can make the {tab.texts(css(".caption"))[1]}. "
-  press_ring(tab, 2, "Pin", "red and pink")
+  press_ring(tab, ring_at(2), "Pin red and pink")
   for _ in 0..7 {
     expect take_hint(tab).starts_with("{verdict}The outline now shows")
   }
@@ -162,7 +148,8 @@ test "doing as the hints say solves seven pieces, and keeps a hinge that half of
   for _ in 0..5 {
     (opening, rest) = take_hint(tab).cut_text("Pin ")
     expect opening == verdict
-    press_ring(tab, marked_corner(tab), "Pin", (rest else "").cut_text(" at ").0)
+    pair = (rest else "").cut_text(" at ").0
+    press_ring(tab, ring_at(marked_corner(tab)), "Pin {pair}")
   }
 
   expect take_hint(tab) == "{verdict}Swing each piece onto its color."

@@ -3,31 +3,18 @@ import test_tabs { BrowserTab, css, open_tab, role, wait }
 import ./motion/rig { mean }
 import ./motion/vector { Vector, drawn }
 import ./playing {
-  corners, drag, exact_corners, lay, lay_anvil, lay_fit, lay_piece, marked_ring, middle,
-  open_slowly, outline_rings, pieces, puzzle_at, sentence,
+  can_be_hinged, corner_at, corners, drag, exact_corners, lay, lay_anvil, lay_fit, lay_piece,
+  marked_ring, middle, open_slowly, outline_rings, pieces, pins, puzzle_at, sentence,
 }
 import ./rules/fits { fits_with }
 
 with test_tabs
 
-const can_be_hinged = "This fit can be hinged. Click its rings to make one chain."
 const cannot_be_hinged = "This pattern can't be hinged. Try another."
-
-// Where these corners of an untouched board are.
-fn corners_numbered(tab: BrowserTab, numbers: [Int]) -> List<(Int, Int)> {
-  numbers.map(corner => middle(tab, "[aria-label$='at corner {corner}'] .ring"))
-}
-
-fn pins(tab: BrowserTab) -> List<(Int, Int)> {
-  List.filled_by(
-    tab.count(css(".mat .hinge")),
-    i => middle(tab, ".mat .hinge:nth-child({i + 1} of .hinge) .pin"),
-  )
-}
 
 test "rings appear in the outline as pieces match, and pinning them solves the puzzle" {
   (tab, puzzle) = (open_slowly("3-34"), puzzle_at("3-34"))
-  (expected, at_home) = (corners_numbered(tab, [1, 4]), pieces(tab))
+  (expected, at_home) = ([1, 4].map(corner => corner_at(tab, corner)), pieces(tab))
   fit = fits_with(puzzle, [3, 1, 3])[0]
   lay_piece(tab, puzzle, 0, fit[0])
   expect outline_rings(tab).is_empty()
@@ -47,7 +34,7 @@ test "rings appear in the outline as pieces match, and pinning them solves the p
 
 test "a hinge that's pinned in the outline is an ordinary one, and is kept with the board" {
   tab = open_slowly("3-34")
-  first_corner = corners_numbered(tab, [1])
+  first_corner = [corner_at(tab, 1)]
   lay(tab, "3-34", [3, 1, 3])
   tab.click("Pin red and yellow at corner 2 of the fish")
   rings: List<Text> = [
@@ -164,7 +151,7 @@ test "Dudeney's pieces can be dragged onto their colors, and any three of the fo
 
 test "a fit with no ring can be one turn from a solve, which Answer then shows" {
   tab = open_slowly("3-0")
-  expected = corners_numbered(tab, [3, 1])
+  expected = [3, 1].map(corner => corner_at(tab, corner))
   lay(tab, "3-0", [0, 0, 0])
   expect outline_rings(tab).is_empty()
     and sentence(tab) == "Nearly. Keep this pattern, and turn red."
@@ -260,5 +247,5 @@ test "a turned diamond goes into the hole of its shape, and stays there after a 
   expect sentence(tab).starts_with("4 of 5 in the bell.")
   for _ in 0..2 { tab.click("Undo") }
   tab.click("Do it for me")
-  expect sentence(tab) == "This fit can be hinged. Click its rings to make one chain."
+  expect sentence(tab) == can_be_hinged
 }

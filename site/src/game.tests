@@ -1,15 +1,13 @@
 import random
 import test_tabs { BrowserTab, css, open_tab, role, wait }
 import ./playing {
-  corners, drag, pinned_heart, pinned_triangle, solve, swing_into_fish, work_on_mat,
+  blue, blue_at_home, blue_in_fish, can_be_hinged, corners, drag, pinned_heart, pinned_triangle,
+  solve, swing_into_fish, work_on_mat,
 }
 import ./rules/samples { every_kind }
 
 with test_tabs
 
-const blue = ".mat .piece.blue"
-const blue_at_home = [(-100, 300), (-200, 400), (-300, 300)]
-const blue_in_fish = [(200, 100), (300, 200), (200, 300)]
 const solved = "Solved! The heart swings into the fish."
 
 test "swinging the chain into the outline solves the puzzle, and the solution loops" {
@@ -47,7 +45,7 @@ test "a full outline doesn't count while a piece is loose" {
   tab.click("Pin red and yellow at corner 1")
   swing_into_fish(tab)
   for key in ["enter", "up", "right", "right", "right", "right"] { tab.press(key) }
-  expect tab.is_visible("This fit can be hinged. Click its rings to make one chain.")
+  expect tab.is_visible(can_be_hinged)
 }
 
 test "Undo takes back turns and hinges, one at a time" {

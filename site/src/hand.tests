@@ -1,10 +1,7 @@
 import test_tabs { css, open_blank_tab, open_tab, role, wait }
-import ./playing { corners, drag, hold, pinned_heart }
+import ./playing { blue, blue_at_home, blue_in_fish, corners, drag, hold, pinned_heart }
 
 with test_tabs
-
-const blue = ".mat .piece.blue"
-const blue_at_home = [(-100, 300), (-200, 400), (-300, 300)]
 
 test "dragging a hinged piece swings it round its pin" {
   tab = pinned_heart()
@@ -33,12 +30,11 @@ test "a loose piece can be tried in the outline, and leaves a trace there" {
   tab.press_in("The blue piece", "shift+enter")
   wait(1s)
   drag(tab, (-160.0, 350.0), (240.0, 250.0))
-  tail = [(200, 100), (300, 200), (200, 300)]
-  expect corners(tab, blue) == tail and tab.count(css(".socket")) == 4
+  expect corners(tab, blue) == blue_in_fish and tab.count(css(".socket")) == 4
   expect tab.has_text(role(:status), "1 of 3 in the fish.")
   tab.click("Back to pinning")
   wait(1s)
-  expect corners(tab, blue) == blue_at_home and corners(tab, ".trace.blue") == tail
+  expect corners(tab, blue) == blue_at_home and corners(tab, ".trace.blue") == blue_in_fish
   expect tab.count(css(".socket")) == 6 and tab.is_disabled("Back to pinning")
 }
 

@@ -1,8 +1,8 @@
 // The button that turns and swaps the pieces, when the verdict on a fit is "Nearly".
 import test_tabs { BrowserTab, css, open_blank_tab, wait }
 import ./playing {
-  corners, lay, lay_anvil, lay_fit, lay_piece, marked_ring, open_slowly, outline_rings, pieces,
-  puzzle_at, sentence,
+  can_be_hinged, corners, lay, lay_anvil, lay_fit, lay_piece, marked_ring, open_slowly,
+  outline_rings, pieces, puzzle_at, sentence,
 }
 import ./rules/fits { fits_with }
 import ./rules/grid { Point }
@@ -10,7 +10,6 @@ import ./rules/grid { Point }
 with test_tabs
 
 const button = "Do it for me"
-const can_be_hinged = "This fit can be hinged. Click its rings to make one chain."
 
 // How the pieces look when they're laid by hand with these turns.
 fn laid_by_hand(code: Str, turns: [Int]) -> List<List<(Int, Int)>> {

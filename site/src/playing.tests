@@ -10,7 +10,15 @@ import ./rules/grid { Placement, cell_side }
 import ./rules/links { links_from }
 import ./rules/puzzles { Code }
 
-pub fn number(text: Str?) -> F64 { (text else "").to_float() else panic("that isn't a number") }
+pub const blue = ".mat .piece.blue"
+
+// The blue piece's corners in the first puzzle.
+pub const blue_at_home = [(-100, 300), (-200, 400), (-300, 300)]
+pub const blue_in_fish = [(200, 100), (300, 200), (200, 300)]
+
+pub const can_be_hinged = "This fit can be hinged. Click its rings to make one chain."
+
+fn number(text: Str?) -> F64 { (text else "").to_float() else panic("that isn't a number") }
 
 pub fn exact_corners(tab: BrowserTab, selector: Str) -> List<Vector> {
   points = tab.attribute(css(selector), "points") else panic("that isn't a polygon")
@@ -21,6 +29,28 @@ pub fn exact_corners(tab: BrowserTab, selector: Str) -> List<Vector> {
 
 pub fn corners(tab: BrowserTab, selector: Str) -> List<(Int, Int)> {
   exact_corners(tab, selector).map(corner => (rounded(corner.x), rounded(corner.y)))
+}
+
+pub fn middle(tab: BrowserTab, circle: Str) -> (Int, Int) {
+  (
+    rounded(number(tab.attribute(css(circle), "cx"))),
+    rounded(number(tab.attribute(css(circle), "cy"))),
+  )
+}
+
+// The selector of the first figure's ring at the corner with this number.
+pub fn ring_at(corner: Int) -> Text { "[aria-label$='at corner {corner}']" }
+
+pub fn corner_at(tab: BrowserTab, corner: Int) -> (Int, Int) {
+  middle(tab, "{ring_at(corner)} .ring")
+}
+
+// Where each hinge's pin is drawn.
+pub fn pins(tab: BrowserTab) -> List<(Int, Int)> {
+  List.filled_by(
+    tab.count(css(".mat .hinge")),
+    i => middle(tab, ".mat .hinge:nth-child({i + 1} of .hinge) .pin"),
+  )
 }
 
 // Every piece, hinge and trace on the mat, once it has come to rest.
@@ -72,11 +102,16 @@ pub fn pinned_triangle(base_x: Int) -> BrowserTab {
   tab
 }
 
+// Where three corners meet, a menu asks which two, and gets a choice such as "Pin red and blue".
+pub fn press_ring(tab: BrowserTab, selector: Str, choice: Str) {
+  tab.click(css(selector))
+  if tab.count(role(:menuitem)) > 0 { tab.click(choice) }
+}
+
 // Pins these hinges in the first figure.
 pub fn pin(tab: BrowserTab, hinges: [Hinge]) {
   for hinge in hinges {
-    tab.click(css("#socket-{hinge.at.x}-{hinge.at.y}"))
-    if tab.count(role(:menuitem)) > 0 { tab.click("Pin {pair_name(hinge)}") }
+    press_ring(tab, "#socket-{hinge.at.x}-{hinge.at.y}", "Pin {pair_name(hinge)}")
   }
 }
 
@@ -150,13 +185,6 @@ pub fn outline_rings(tab: BrowserTab) -> List<Text> {
 pub fn pieces(tab: BrowserTab) -> List<List<(Int, Int)>> {
   wait(3s)
   List.filled_by(tab.count(css(".mat .piece")), it => corners(tab, ".mat .piece.{paint(it).name}"))
-}
-
-pub fn middle(tab: BrowserTab, circle: Str) -> (Int, Int) {
-  (
-    rounded(number(tab.attribute(css(circle), "cx"))),
-    rounded(number(tab.attribute(css(circle), "cy"))),
-  )
 }
 
 // Red and yellow share the edge that they share in the anvil.

@@ -1,6 +1,9 @@
 import json
-import test_tabs { BrowserTab, css, open_tab, role, wait }
-import ./playing { corners, pinned_heart, puzzle_at, sentence, solve, swing_into_fish }
+import test_tabs { BrowserTab, css, open_tab, wait }
+import ./playing {
+  blue_at_home, corners, pinned_heart, press_ring, puzzle_at, ring_at, sentence, solve,
+  swing_into_fish,
+}
 import ./rules/keepsake { Keepsake }
 import ./rules/puzzles { Code }
 
@@ -15,7 +18,7 @@ test "a solution stays on the shelf after a reload, and loops there" {
   // The fish is centered on the heart's middle, which is (-200, 200).
   expect corners(tab, ".shelf .blue") == [(-450, 50), (-350, 150), (-450, 250)]
   wait(5.6s)
-  expect corners(tab, ".shelf .blue") == [(-100, 300), (-200, 400), (-300, 300)]
+  expect corners(tab, ".shelf .blue") == blue_at_home
 }
 
 test "the same answer is kept once, though two tabs find it" {
@@ -39,11 +42,7 @@ test "hinges that close in two ways leave both solutions on the shelf" {
 
 fn solve_at(tab: BrowserTab, code: Str, rings: [(Str, Int)], turns: [(Str, Int)]) {
   tab.visit("/?puzzle={code}")
-  for (pair, corner) in rings {
-    tab.click(css("[aria-label$='at corner {corner}']"))
-    if tab.count(role(:menuitem)) > 0 { tab.click("Pin {pair}") }
-  }
-
+  for (pair, corner) in rings { press_ring(tab, ring_at(corner), "Pin {pair}") }
   for (color, steps) in turns {
     for _ in 0..steps { tab.press_in("The {color} piece", "enter") }
   }

@@ -1,6 +1,6 @@
 import test_tabs { css, open_tab, role, wait }
 import ./drawing { paint }
-import ./playing { corners, lay, open_slowly }
+import ./playing { blue_at_home, corners, lay, open_slowly }
 import ./rules/puzzles { Code }
 import ./rules/samples { every_kind }
 
@@ -10,7 +10,7 @@ test "the page opens with a heart in pieces and the outline of a fish" {
   tab = open_tab("/")
   expect tab.texts(css(".caption")) == ["heart", "fish"]
   expect tab.count(css(".mat .piece")) == 3 and tab.count(css(".socket")) == 6
-  expect corners(tab, ".mat .blue") == [(-100, 300), (-200, 400), (-300, 300)]
+  expect corners(tab, ".mat .blue") == blue_at_home
   expect corners(tab, ".first-figure")[..3] == [(0, 100), (0, 200), (-200, 400)]
   expect corners(tab, ".second-figure")[..4] == [(200, 100), (300, 200), (400, 200), (500, 100)]
 }

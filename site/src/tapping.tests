@@ -3,12 +3,11 @@ import math { tau }
 import test_tabs { BrowserTab, css, open_blank_tab, role, wait }
 import ./drawing { paint }
 import ./motion/vector { Bounds, Vector }
-import ./playing { corners, exact_corners, lay_piece, pieces, pin, puzzle_at, sentence }
+import ./playing {
+  blue, blue_at_home, corners, exact_corners, lay_piece, pieces, pin, puzzle_at, sentence,
+}
 
 with test_tabs
-
-const blue = ".mat .piece.blue"
-const blue_at_home = [(-100, 300), (-200, 400), (-300, 300)]
 
 fn open_on_phone(code: Str) -> BrowserTab {
   tab = open_blank_tab()
