@@ -3,8 +3,8 @@ import test_tabs { BrowserTab, css, open_tab, role, wait }
 import ./drawing { Paint }
 import ./motion/vector { rounded }
 import ./playing {
-  blue, blue_at_home, blue_in_fish, corner_at, corners, exact_corners, middle, pinned_heart, pins,
-  press_ring, ring_at, sentence,
+  blue, blue_at_home, blue_in_fish, corner_at, corners, exact_corners, middle, open_puzzle,
+  pinned_heart, pins, press_ring, ring_at, sentence,
 }
 
 with test_tabs
@@ -137,8 +137,7 @@ fn swing_onto_color(tab: BrowserTab, color: Paint) {
 
 test "doing as the hints say solves seven pieces, and keeps a hinge that half of the answers have" {
   set_time_limit(120s)
-  tab = open_tab("/?puzzle=7-227120")
-  tab.set_frame_rate(10)
+  tab = open_puzzle("7-227120")
   verdict = "Your hinges can make the {tab.texts(css(".caption"))[1]}. "
   press_ring(tab, ring_at(2), "Pin red and pink")
   for _ in 0..7 {

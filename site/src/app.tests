@@ -1,5 +1,5 @@
 import test_tabs { css, open_tab, wait }
-import ./playing { corners, lay, open_slowly, sentence }
+import ./playing { corners, lay, open_puzzle, sentence }
 
 with test_tabs
 
@@ -44,7 +44,7 @@ test "the mat keeps its size under a hint that has all three sentences" {
 test "the sentences teach fitting first, and the mat keeps its size under them" {
   set_time_limit(120s)
   (width, height) = each((360, 740), (1280, 800))
-  tab = open_slowly("4-23")
+  tab = open_puzzle("4-23")
   tab.resize(width, height)
   mat = tab.bounding_box(css(".mat"))
   expect sentence(tab).ends_with("arrow. Or fit the pieces in, and pin them there.")

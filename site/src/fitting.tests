@@ -3,8 +3,8 @@ import test_tabs { BrowserTab, css, open_tab, role, wait }
 import ./motion/rig { mean }
 import ./motion/vector { Vector, drawn }
 import ./playing {
-  can_be_hinged, corner_at, corners, drag, exact_corners, lay, lay_anvil, lay_fit, lay_piece,
-  marked_ring, middle, open_slowly, outline_rings, pieces, pins, puzzle_at, sentence,
+  can_be_hinged, corner_at, corners, drag, exact_corners, lay, lay_fit, lay_piece, marked_ring,
+  middle, open_puzzle, outline_rings, pieces, pins, puzzle_at, sentence,
 }
 import ./rules/fits { fits_with }
 
@@ -13,7 +13,7 @@ with test_tabs
 const cannot_be_hinged = "This pattern can't be hinged. Try another."
 
 test "rings appear in the outline as pieces match, and pinning them solves the puzzle" {
-  (tab, puzzle) = (open_slowly("3-34"), puzzle_at("3-34"))
+  (tab, puzzle) = (open_puzzle("3-34"), puzzle_at("3-34"))
   (expected, at_home) = ([1, 4].map(corner => corner_at(tab, corner)), pieces(tab))
   fit = fits_with(puzzle, [3, 1, 3])[0]
   lay_piece(tab, puzzle, 0, fit[0])
@@ -33,7 +33,7 @@ test "rings appear in the outline as pieces match, and pinning them solves the p
 }
 
 test "a hinge that's pinned in the outline is an ordinary one, and is kept with the board" {
-  tab = open_slowly("3-34")
+  tab = open_puzzle("3-34")
   first_corner = [corner_at(tab, 1)]
   lay(tab, "3-34", [3, 1, 3])
   tab.click("Pin red and yellow at corner 2 of the fish")
@@ -61,7 +61,7 @@ test "a hinge that's pinned in the outline is an ordinary one, and is kept with 
 }
 
 test "each figure has its own rings, while some pieces are in one and some in the other" {
-  (tab, puzzle) = (open_slowly("4-23"), puzzle_at("4-23"))
+  (tab, puzzle) = (open_puzzle("4-23"), puzzle_at("4-23"))
   fit = fits_with(puzzle, [3, 0, 0, 2])[0]
   for piece in [0, 2] { lay_piece(tab, puzzle, piece, fit[piece]) }
   tab.press_in("Pin red and blue at corner 1 of the arrow", "space")
@@ -70,7 +70,7 @@ test "each figure has its own rings, while some pieces are in one and some in th
 }
 
 test "pinning all the rings of a fit that doesn't link solves nothing" {
-  tab = open_slowly("4-23")
+  tab = open_puzzle("4-23")
   lay(tab, "4-23", [3, 0, 0, 2])
   rings = outline_rings(tab)
   expect rings == [
@@ -84,10 +84,10 @@ test "pinning all the rings of a fit that doesn't link solves nothing" {
 }
 
 test "two pieces can be swapped as the verdict says, and then a ring refuses pieces that are joined" {
-  tab = open_slowly("4-1")
-  lay_anvil(tab, [0, 0, 3, 1])
+  tab = open_puzzle("4-1")
+  lay(tab, "4-1", [0, 0, 3, 1], at_origin: :green)
   expect sentence(tab) == "Nearly. Keep this pattern, and turn or swap blue and green."
-  lay_anvil(tab, [0, 0, 1, 3])
+  lay(tab, "4-1", [0, 0, 1, 3], at_origin: :blue)
   rings = outline_rings(tab)
   twins = rings.filter(ring => ring.starts_with("Pin red and yellow"))
   expect rings.size == 4 and twins.size == 2
@@ -104,7 +104,7 @@ test "two pieces can be swapped as the verdict says, and then a ring refuses pie
 test "a ring where three pieces match asks which pair, and any two solve it by keyboard" {
   set_time_limit(240s)
   (first, second) = each((0, 1), (0, 2), (1, 0), (1, 2), (2, 0), (2, 1))
-  tab = open_slowly("3-51")
+  tab = open_puzzle("3-51")
   lay(tab, "3-51", [5, 1, 0])
   expect outline_rings(tab) == ["Pin red and yellow at corner 1 of the crab"]
   expect sentence(tab) == "Nearly. Keep this pattern, and turn blue."
@@ -128,7 +128,7 @@ test "a ring where three pieces match asks which pair, and any two solve it by k
 test "Dudeney's pieces can be dragged onto their colors, and any three of the four rings solve it" {
   set_time_limit(240s)
   skipped = each(0..4)
-  tab = open_slowly("classic")
+  tab = open_puzzle("classic")
   for _ in 0..4 { tab.click("Hint") }
   for color in ["yellow", "yellow", "blue", "blue"] { tab.press_in("The {color} piece", "enter") }
   for color in ["red", "yellow", "blue", "green"] {
@@ -150,7 +150,7 @@ test "Dudeney's pieces can be dragged onto their colors, and any three of the fo
 }
 
 test "a fit with no ring can be one turn from a solve, which Answer then shows" {
-  tab = open_slowly("3-0")
+  tab = open_puzzle("3-0")
   expected = [3, 1].map(corner => corner_at(tab, corner))
   lay(tab, "3-0", [0, 0, 0])
   expect outline_rings(tab).is_empty()
@@ -166,7 +166,7 @@ test "a fit with no ring can be one turn from a solve, which Answer then shows" 
 }
 
 test "several pieces to turn or swap are listed in the order of their colors" {
-  (tab, puzzle) = (open_slowly("7-126"), puzzle_at("7-126"))
+  (tab, puzzle) = (open_puzzle("7-126"), puzzle_at("7-126"))
 
   // The last three are squares, and each is turned halfway round where it lies.
   var fit = copy puzzle.closing
@@ -181,7 +181,7 @@ test "several pieces to turn or swap are listed in the order of their colors" {
 }
 
 test "hints move their places to a fit that can be hinged, and mark its rings" {
-  tab = open_slowly("3-0")
+  tab = open_puzzle("3-0")
   for _ in 0..3 { tab.click("Hint") }
   lay(tab, "3-0", [3, 0, 0])
   fit = pieces(tab)
@@ -201,7 +201,7 @@ test "hints move their places to a fit that can be hinged, and mark its rings" {
 }
 
 test "a hint about a fit shows no place, and isn't a step of Undo" {
-  tab = open_slowly("3-34")
+  tab = open_puzzle("3-34")
   lay(tab, "3-34", [3, 1, 3])
   tab.reload()
   for _ in 0..4 {
@@ -216,7 +216,7 @@ test "a hint about a fit shows no place, and isn't a step of Undo" {
 }
 
 test "with a fit that can't be hinged as it lies, hints show places and then go back to pinning" {
-  tab = open_slowly("3-0")
+  tab = open_puzzle("3-0")
   lay(tab, "3-0", [0, 0, 0])
   for color in ["red", "yellow", "blue"] {
     tab.click("Hint")
@@ -229,7 +229,7 @@ test "with a fit that can't be hinged as it lies, hints show places and then go 
 
 test "a turned diamond goes into the hole of its shape, and stays there after a reload" {
   set_time_limit(120s)
-  (tab, puzzle) = (open_slowly("5-848258"), puzzle_at("5-848258"))
+  (tab, puzzle) = (open_puzzle("5-848258"), puzzle_at("5-848258"))
   fit = fits_with(puzzle, [2, 3, 1, 2, 0])[0]
   lay_fit(tab, puzzle, fit[..4])
   shift = exact_corners(tab, ".second-figure")[0] - Vector.of(:square, puzzle.second.outline[0])

@@ -1,20 +1,20 @@
 // The button that turns and swaps the pieces, when the verdict on a fit is "Nearly".
-import test_tabs { BrowserTab, css, open_blank_tab, wait }
+import test_tabs { BrowserTab, css, wait }
+import ./drawing { Paint }
 import ./playing {
-  can_be_hinged, corners, lay, lay_anvil, lay_fit, lay_piece, marked_ring, open_slowly,
-  outline_rings, pieces, puzzle_at, sentence,
+  can_be_hinged, corners, lay, lay_piece, marked_ring, open_puzzle, outline_rings, phone, pieces,
+  puzzle_at, sentence,
 }
 import ./rules/fits { fits_with }
-import ./rules/grid { Point }
 
 with test_tabs
 
 const button = "Do it for me"
 
 // How the pieces look when they're laid by hand with these turns.
-fn laid_by_hand(code: Str, turns: [Int]) -> List<List<(Int, Int)>> {
-  tab = open_slowly(code)
-  if code == "4-1" { lay_anvil(tab, turns) } else { lay(tab, code, turns) }
+fn laid_by_hand(code: Str, turns: [Int], at_origin: Paint? = none) -> List<List<(Int, Int)>> {
+  tab = open_puzzle(code)
+  lay(tab, code, turns, at_origin: at_origin)
   shapes = pieces(tab)
   tab.close()
   shapes
@@ -23,7 +23,7 @@ fn laid_by_hand(code: Str, turns: [Int]) -> List<List<(Int, Int)>> {
 test "the button turns the one piece, even after a hint, and leaves the pinning to the player" {
   set_time_limit(120s)
   expected = laid_by_hand("3-0", [3, 0, 0])
-  tab = open_slowly("3-0")
+  tab = open_puzzle("3-0")
   lay(tab, "3-0", [0, 0, 0])
   expect sentence(tab) == "Nearly. Keep this pattern, and turn red."
   if each(false, true) {
@@ -51,9 +51,9 @@ test "the button turns the one piece, even after a hint, and leaves the pinning 
 
 test "a swap is one step of Undo, and is kept with the board" {
   set_time_limit(120s)
-  expected = laid_by_hand("4-1", [0, 0, 1, 3])
-  tab = open_slowly("4-1")
-  lay_anvil(tab, [0, 0, 3, 1])
+  expected = laid_by_hand("4-1", [0, 0, 1, 3], at_origin: :blue)
+  tab = open_puzzle("4-1")
+  lay(tab, "4-1", [0, 0, 3, 1], at_origin: :green)
   before = pieces(tab)
   tab.click(button)
   expect pieces(tab) == expected and outline_rings(tab).size == 4
@@ -66,8 +66,8 @@ test "a swap is one step of Undo, and is kept with the board" {
 
 test "the button stays while a ring's refusal has the sentence's place" {
   set_time_limit(120s)
-  tab = open_slowly("4-1")
-  lay_anvil(tab, [0, 0, 3, 1])
+  tab = open_puzzle("4-1")
+  lay(tab, "4-1", [0, 0, 3, 1], at_origin: :green)
   for ring in outline_rings(tab).filter(it => it.starts_with("Pin red and yellow")) {
     tab.click(ring)
   }
@@ -77,20 +77,12 @@ test "the button stays while a ring's refusal has the sentence's place" {
   expect sentence(tab) == can_be_hinged and tab.is_visible("1 of 3 hinges")
 }
 
-// Fills the bowl, with this piece at the tip of its right arm.
-fn lay_bowl(tab: BrowserTab, turns: [Int], at_tip: Int) {
-  puzzle = puzzle_at("5-0")
-  [fit] = fits_with(puzzle, turns).filter(it => puzzle.chain.laid(it)[at_tip].has(Point {}))
-    else panic("that isn't just one fit")
-  lay_fit(tab, puzzle, fit)
-}
-
 test "three pieces are turned and swapped at once, and the others stay" {
   set_time_limit(120s)
-  tab = open_slowly("5-0")
-  lay_bowl(tab, [2, 4, 1, 3, 5], 3)
+  tab = open_puzzle("5-0")
+  lay(tab, "5-0", [2, 4, 1, 3, 5], at_origin: :green)
   expected = pieces(tab)
-  lay_bowl(tab, [2, 4, 1, 0, 1], 2)
+  lay(tab, "5-0", [2, 4, 1, 0, 1], at_origin: :blue)
   expect sentence(tab) == "Nearly. Keep this pattern, and turn or swap blue, green and purple."
   before = pieces(tab)
   tab.click(button)
@@ -100,7 +92,7 @@ test "three pieces are turned and swapped at once, and the others stay" {
 
 test "there's no button unless the verdict is Nearly" {
   set_time_limit(120s)
-  (tab, puzzle) = (open_slowly("3-0"), puzzle_at("3-0"))
+  (tab, puzzle) = (open_puzzle("3-0"), puzzle_at("3-0"))
   for piece, placement in fits_with(puzzle, [0, 0, 0])[0] {
     expect not tab.is_visible(button)
     lay_piece(tab, puzzle, piece, placement)
@@ -119,7 +111,7 @@ test "there's no button unless the verdict is Nearly" {
 
 test "of the ways to lay the named pieces, it picks one that keeps the player's hinge" {
   set_time_limit(120s)
-  tab = open_slowly("3-10")
+  tab = open_puzzle("3-10")
   lay(tab, "3-10", [5, 2, 3])
   expect sentence(tab) == "Nearly. Keep this pattern, and turn or swap yellow and blue."
   tab.click(outline_rings(tab).filter(it => it.starts_with("Pin yellow and blue"))[0])
@@ -129,7 +121,7 @@ test "of the ways to lay the named pieces, it picks one that keeps the player's 
 
 test "a hinge that every way would pull apart is marked, and nothing moves until it's out" {
   set_time_limit(120s)
-  tab = open_slowly("3-10")
+  tab = open_puzzle("3-10")
   lay(tab, "3-10", [3, 3, 0])
   tab.click(outline_rings(tab).filter(it => it.starts_with("Pin red and yellow"))[0])
   tab.reload()
@@ -148,7 +140,7 @@ test "a hinge that every way would pull apart is marked, and nothing moves until
 test "by keyboard, the focus goes on to the ring, and the hinge that's there stays" {
   set_time_limit(120s)
   expected = laid_by_hand("3-51", [5, 1, 3])
-  tab = open_slowly("3-51")
+  tab = open_puzzle("3-51")
   lay(tab, "3-51", [5, 1, 0])
   tab.press_in("Pin red and yellow at corner 1 of the crab", "enter")
   for _ in 0..8 {
@@ -167,7 +159,7 @@ test "by keyboard, the focus goes on to the ring, and the hinge that's there sta
 test "the focus goes to the first of several rings, which a held key doesn't pin" {
   set_time_limit(120s)
   key = each("enter", "space")
-  tab = open_slowly("3-0")
+  tab = open_puzzle("3-0")
   lay(tab, "3-0", [0, 0, 0])
   tab.focus(button)
   tab.key_down(key)
@@ -182,13 +174,10 @@ test "the focus goes to the first of several rings, which a held key doesn't pin
 test "the whole button is in view, and the mat keeps its size as it comes and goes" {
   set_time_limit(240s)
   (width, has_touch) = each((360, false), (360, true), (705, true), (1089, true), (1280, false))
-  tab = open_blank_tab()
-  if has_touch { tab.add_touch_screen() }
-  tab.visit("/?puzzle=5-0")
-  tab.set_frame_rate(4)
+  tab = open_puzzle("5-0", has_touch: has_touch, frame_rate: 4)
   tab.resize(width, 740)
   mat = tab.bounding_box(css(".mat"))
-  lay_bowl(tab, [2, 4, 1, 0, 1], 2)
+  lay(tab, "5-0", [2, 4, 1, 0, 1], at_origin: :blue)
   expect tab.is_visible(button) and tab.bounding_box(css(".mat")) == mat
   footer = tab.bounding_box(css(".bench footer"))
   for box in tab.bounding_boxes(css(".moves button")) {
@@ -200,17 +189,6 @@ test "the whole button is in view, and the mat keeps its size as it comes and go
   expect tab.is_visible(button) and tab.bounding_box(css(".mat")) == mat
   tab.click(button)
   expect sentence(tab) == can_be_hinged and tab.bounding_box(css(".mat")) == mat
-}
-
-// The ribbon, laid so that the button shows.
-fn nearly_ribbon(width: Int, height: Int, has_touch: Bool) -> BrowserTab {
-  tab = open_blank_tab()
-  if has_touch { tab.add_touch_screen() }
-  tab.resize(width, height)
-  tab.visit("/?puzzle=3-0")
-  tab.set_frame_rate(4)
-  lay(tab, "3-0", [0, 0, 0])
-  tab
 }
 
 // Presses a point of the window, whatever is there and however the page has scrolled.
@@ -229,9 +207,10 @@ fn press_at(tab: BrowserTab, x: F64, y: F64, has_touch: Bool, held: Duration = 0
 
 test "pressing the button twice is one move, and Back to pinning works a little later" {
   set_time_limit(240s)
-  (width, height) = each((390, 800), (1024, 768))
+  window = each((390, 800), (1024, 768))
   has_touch = each(false, true)
-  tab = nearly_ribbon(width, height, has_touch)
+  tab = open_puzzle("3-0", window: window, has_touch: has_touch, frame_rate: 4)
+  lay(tab, "3-0", [0, 0, 0])
   before = pieces(tab)
   box = tab.bounding_box(button)
   for _ in 0..2 {
@@ -252,9 +231,10 @@ test "pressing the button twice is one move, and Back to pinning works a little 
 // In the shortest window, the page scrolls to the ring that gets the focus.
 test "for a second, no press where the button was changes anything, in any window" {
   set_time_limit(240s)
-  (width, height) = each((360, 740), (740, 260), (900, 700), (1280, 800))
+  window = each((360, 740), (740, 260), (900, 700), (1280, 800))
   has_touch = each(false, true)
-  tab = nearly_ribbon(width, height, has_touch)
+  tab = open_puzzle("3-0", window: window, has_touch: has_touch, frame_rate: 4)
+  lay(tab, "3-0", [0, 0, 0])
   before = pieces(tab)
   tab.focus(button)
   box = tab.bounding_box(button)
@@ -277,7 +257,8 @@ test "for a second, no press where the button was changes anything, in any windo
 
 test "the other controls work at once after the button, and its place does after a second" {
   set_time_limit(120s)
-  tab = nearly_ribbon(390, 800, true)
+  tab = open_puzzle("3-0", window: phone, has_touch: true, frame_rate: 4)
+  lay(tab, "3-0", [0, 0, 0])
   tab.tap(button)
   tab.tap(outline_rings(tab)[0])
   expect tab.is_visible("1 of 2 hinges")

@@ -1,14 +1,16 @@
 // Steps that the page tests share, and ways to read the drawings back.
 import math { tau }
-import test_tabs { BrowserTab, css, open_tab, role, wait }
-import ./drawing { paint, pair_name }
+import test_tabs { BrowserTab, css, open_blank_tab, open_tab, role, wait }
+import ./drawing { Paint, paint, pair_name }
 import ./motion/vector { Vector, drawn, rounded }
 import ./rules/chain { Hinge }
 import ./rules/dissection { Dissection }
 import ./rules/fits { fits_with }
-import ./rules/grid { Placement, cell_side }
+import ./rules/grid { Placement, Point, cell_side }
 import ./rules/links { links_from }
 import ./rules/puzzles { Code }
+
+pub const phone = (390, 800)
 
 pub const blue = ".mat .piece.blue"
 
@@ -76,6 +78,21 @@ pub fn drag(tab: BrowserTab, from: (F64, F64), to: (F64, F64)) {
   tab.point_at(css(".mat"), to.0, to.1)
   tab.pointer_up()
   wait(1.4s)
+}
+
+// Every frame has to be run, so a low rate keeps a long test quick.
+pub fn open_puzzle(
+  code: Str,
+  window: (Int, Int)? = none,
+  has_touch: Bool = false,
+  frame_rate: Int = 10,
+) -> BrowserTab {
+  tab = open_blank_tab()
+  if has_touch { tab.add_touch_screen() }
+  if window is some((width, height)) { tab.resize(width, height) }
+  tab.visit("/?puzzle={code}")
+  tab.set_frame_rate(frame_rate)
+  tab
 }
 
 // Opens the first puzzle, and pins the two hinges that make the fish.
@@ -158,17 +175,17 @@ pub fn lay_fit(tab: BrowserTab, puzzle: Dissection, fit: [Placement]) {
 }
 
 // Fills the outline with the loose pieces, each turned right by these many steps from how it
-// starts.
-pub fn lay(tab: BrowserTab, code: Str, turns: [Int]) {
+// starts. If several fits have those turns, `at_origin` is the piece that has a corner at (0, 0),
+// which in the anvil and the bowl is the tip on the right.
+pub fn lay(tab: BrowserTab, code: Str, turns: [Int], at_origin: Paint? = none) {
   puzzle = puzzle_at(code)
-  [fit] = fits_with(puzzle, turns) else panic("those turns don't give just one fit")
-  lay_fit(tab, puzzle, fit)
-}
+  var fits = fits_with(puzzle, turns)
+  if at_origin is some(color) {
+    fits.retain(it => puzzle.chain.laid(it)[Int(color)].has(Point {}))
+  }
 
-pub fn open_slowly(code: Str) -> BrowserTab {
-  tab = open_tab("/?puzzle={code}")
-  tab.set_frame_rate(10)
-  tab
+  [fit] = fits else panic("that isn't just one fit")
+  lay_fit(tab, puzzle, fit)
 }
 
 // The labels of the rings in the outline.
@@ -185,12 +202,6 @@ pub fn outline_rings(tab: BrowserTab) -> List<Text> {
 pub fn pieces(tab: BrowserTab) -> List<List<(Int, Int)>> {
   wait(3s)
   List.filled_by(tab.count(css(".mat .piece")), it => corners(tab, ".mat .piece.{paint(it).name}"))
-}
-
-// Red and yellow share the edge that they share in the anvil.
-pub fn lay_anvil(tab: BrowserTab, turns: [Int]) {
-  puzzle = puzzle_at("4-1")
-  lay_fit(tab, puzzle, fits_with(puzzle, turns).filter(fit => fit[0] == fit[1])[0])
 }
 
 pub fn marked_ring(tab: BrowserTab) -> Text {

@@ -1,6 +1,6 @@
 import test_tabs { css, open_tab, role, wait }
 import ./drawing { paint }
-import ./playing { blue_at_home, corners, lay, open_slowly }
+import ./playing { blue_at_home, corners, lay, open_puzzle }
 import ./rules/puzzles { Code }
 import ./rules/samples { every_kind }
 
@@ -129,7 +129,7 @@ test "the menu keeps off the pieces that it asks about, in either figure and any
     ("7-5", "corner 4", ".red, .blue, .purple"),
     ("3-51", "corner 1 of the crab", ".red, .yellow, .blue"),
   )
-  tab = open_slowly(code)
+  tab = open_puzzle(code)
   if code == "3-51" { lay(tab, code, [5, 1, 3]) }
   for (width, height) in [(1280, 800), (800, 800), (360, 740), (740, 360)] {
     tab.resize(width, height)
@@ -145,7 +145,7 @@ test "the menu keeps off the pieces that it asks about, in either figure and any
 
 test "the menu's maps show the figure that the ring is in" {
   set_time_limit(120s)
-  tab = open_slowly("3-51")
+  tab = open_puzzle("3-51")
   is_in_outline = each(false, true)
   if is_in_outline { lay(tab, "3-51", [5, 1, 3]) }
   wait(3s)

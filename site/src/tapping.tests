@@ -1,22 +1,14 @@
 // Taps on a touch screen, where the browser picks what to click only after the finger has lifted.
 import math { tau }
-import test_tabs { BrowserTab, css, open_blank_tab, role, wait }
+import test_tabs { BrowserTab, css, role, wait }
 import ./drawing { paint }
 import ./motion/vector { Bounds, Vector }
 import ./playing {
-  blue, blue_at_home, corners, exact_corners, lay_piece, pieces, pin, puzzle_at, sentence,
+  blue, blue_at_home, corners, exact_corners, lay_piece, open_puzzle, phone, pieces, pin, puzzle_at,
+  sentence,
 }
 
 with test_tabs
-
-fn open_on_phone(code: Str) -> BrowserTab {
-  tab = open_blank_tab()
-  tab.add_touch_screen()
-  tab.resize(390, 800)
-  tab.visit("/?puzzle={code}")
-  tab.set_frame_rate(10)
-  tab
-}
 
 fn tap_at(tab: BrowserTab, point: Vector) {
   tab.finger_down(css(".mat"), point.x, point.y)
@@ -38,7 +30,7 @@ fn near_corner(tab: BrowserTab, color: Str, corner: Int, pixels: F64) -> Vector 
 test "a tap that turns a piece home leaves its corner as it was, and the next tap is the ring's" {
   set_time_limit(120s)
   hinges = each(1, 0)
-  tab = open_on_phone("3-34")
+  tab = open_puzzle("3-34", window: phone, has_touch: true)
   if hinges == 1 { tab.tap("Pin red and blue at corner 6") }
   tab.tap("The blue piece")
   for _ in 0..2 { tab.tap("Turn blue right") }
@@ -56,7 +48,7 @@ test "a tap that turns a piece home leaves its corner as it was, and the next ta
 
 test "a tap that swings a piece into the outline leaves the chain whole" {
   set_time_limit(120s)
-  (tab, puzzle) = (open_on_phone("3-34"), puzzle_at("3-34"))
+  (tab, puzzle) = (open_puzzle("3-34", window: phone, has_touch: true), puzzle_at("3-34"))
   for ring in ["Pin red and yellow at corner 1", "Pin yellow and blue at corner 4"] {
     tab.tap(ring)
   }
@@ -71,8 +63,8 @@ test "a tap that swings a piece into the outline leaves the chain whole" {
 test "a tap either turns a piece or presses a ring, and never does both" {
   set_time_limit(240s)
   (code, hinge_count) = each(("3-51", 0), ("4-1", 3), ("classic", 2))
-  (tab, chain) = (open_on_phone(code), puzzle_at(code).chain)
-  tab.set_frame_rate(4)
+  tab = open_puzzle(code, window: phone, has_touch: true, frame_rate: 4)
+  chain = puzzle_at(code).chain
   pin(tab, chain.hinges[..hinge_count])
   var turns = 0
   for piece, shape in chain.pieces {
