@@ -6,7 +6,7 @@ import ./playing {
   can_be_hinged, corner_at, corners, drag, exact_corners, lay, lay_fit, lay_piece, marked_ring,
   middle, open_puzzle, outline_rings, pieces, pins, puzzle_at, sentence,
 }
-import ./rules/fits { fits_with }
+import ./rules/fit_model { fits_with }
 
 with test_tabs
 

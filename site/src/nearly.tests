@@ -5,7 +5,7 @@ import ./playing {
   can_be_hinged, corners, lay, lay_piece, marked_ring, open_puzzle, outline_rings, phone, pieces,
   puzzle_at, sentence,
 }
-import ./rules/fits { fits_with }
+import ./rules/fit_model { fits_with }
 
 with test_tabs
 

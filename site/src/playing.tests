@@ -5,7 +5,7 @@ import ./drawing { Paint, paint, pair_name }
 import ./motion/vector { Vector, drawn, rounded }
 import ./rules/chain { Hinge }
 import ./rules/dissection { Dissection }
-import ./rules/fits { fits_with }
+import ./rules/fit_model { fits_with }
 import ./rules/grid { Placement, Point, cell_side }
 import ./rules/links { links_from }
 import ./rules/puzzles { Code }

@@ -1,6 +1,6 @@
 import random
 import ./chain { Refusal }
-import ./fits { board_with, every_fit }
+import ./fit_model { board_with, every_fit }
 import ./polygon { sketch }
 import ./puzzles { Code }
 

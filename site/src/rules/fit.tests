@@ -1,9 +1,8 @@
 import random
-import ./answers { every_answer }
-import ./fits { board_with, every_fit, fits_with, pattern_of }
-import ./grid { Point }
+import ./answer_model { every_answer }
+import ./fit_model { board_with, every_fit, fits_with, pattern_of }
 import ./puzzles { Code }
-import ./samples { every_kind }
+import ./samples { every_kind, hardest_fit }
 
 test "there's a verdict only while all the pieces fit and the chain isn't whole" {
   puzzle = Code.fresh(3, 34).build()
@@ -74,11 +73,8 @@ test "pinning whatever the rings allow, in any order, solves just the fits that 
   }
 }
 
-// Five of its pieces are equal squares, so its pattern can be filled in 122,880 ways.
 test "the fit that's hardest to judge gets its verdict in good time" {
   set_time_limit(10s)
-  puzzle = Code.fresh(7, 126).build()
-  cells = [(0, 0), (0, 0), (-2, -2), (0, -1), (-1, -1), (-1, 0), (-1, 2)]
-  fit = cells.map(((x, y)) => Placement { shift: Point { x: 100 * x, y: 100 * y } })
+  (puzzle, fit) = hardest_fit()
   expect judge(board_with(puzzle, fit), puzzle) is some(:nearly([_, _, _, _]))
 }

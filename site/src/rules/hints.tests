@@ -1,7 +1,7 @@
 import random
-import ./answers { every_answer, has_all, sample_chains }
+import ./answer_model { every_answer, has_all, sample_chains }
 import ./board { Board }
-import ./fits { board_with }
+import ./fit_model { board_with }
 import ./puzzles { Code }
 import ./room
 import ./samples { every_kind, random_chain }

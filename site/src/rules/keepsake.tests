@@ -1,4 +1,4 @@
-import ./answers { every_answer }
+import ./answer_model { every_answer }
 import ./grid { Placement }
 import ./polygon { bounds }
 import ./samples { every_kind }

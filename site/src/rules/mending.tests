@@ -1,10 +1,9 @@
 import random
-import ./answers { every_answer }
+import ./answer_model { every_answer }
 import ./fit { closing_of }
-import ./fits { board_with, every_fit, fits_with, pattern_of }
-import ./grid { Point }
+import ./fit_model { board_with, every_fit, fits_with, pattern_of }
 import ./puzzles { Code }
-import ./samples { every_kind }
+import ./samples { every_kind, hardest_fit }
 
 // Classic is off the grid, and has no two pieces alike. In the last three, hinges are often in the
 // way.
@@ -65,11 +64,8 @@ test "a piece that has been turned right round isn't named, and keeps its placem
   expect board.placements.map(it => it.turn) == [3, 6, -12]
 }
 
-// Five of its pieces are equal squares, so its pattern can be filled in 122,880 ways.
 test "the fit that's hardest to judge is mended in good time" {
   set_time_limit(30s)
-  puzzle = Code.fresh(7, 126).build()
-  cells = [(0, 0), (0, 0), (-2, -2), (0, -1), (-1, -1), (-1, 0), (-1, 2)]
-  fit = cells.map(((x, y)) => Placement { shift: Point { x: 100 * x, y: 100 * y } })
+  (puzzle, fit) = hardest_fit()
   expect mend(board_with(puzzle, fit), puzzle) is some(:moved(_))
 }

@@ -2,7 +2,7 @@
 import random
 import ./chain { Chain, Hinge }
 import ./dissection { Dissection }
-import ./grid { Grid }
+import ./grid { Grid, Placement, Point }
 import ./puzzles { Code, fewest_pieces, most_pieces }
 
 pub const every_kind: List<Code> = [
@@ -18,6 +18,14 @@ pub const every_kind: List<Code> = [
   :fresh(7, 3),
   :fresh(7, 5),
 ]
+
+// The fit that's hardest to judge. Five of its pieces are equal squares, so its pattern can be
+// filled in 122,880 ways.
+pub fn hardest_fit() -> (Dissection, List<Placement>) {
+  cells = [(0, 0), (0, 0), (-2, -2), (0, -1), (-1, -1), (-1, 0), (-1, 2)]
+  fit = cells.map(((x, y)) => Placement { shift: Point { x: 100 * x, y: 100 * y } })
+  (Code.fresh(7, 126).build(), fit)
+}
 
 // A whole chain of the puzzle's pieces, with some of these hinges.
 pub fn random_chain(puzzle: Dissection, take hinges: List<Hinge>, seed: Int) -> Chain {

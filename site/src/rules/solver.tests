@@ -1,4 +1,4 @@
-import ./answers { every_answer, has_all, sample_chains }
+import ./answer_model { every_answer, has_all, sample_chains }
 import ./chain { pinned }
 import ./puzzles { Code }
 import ./samples { every_kind, working_chain }

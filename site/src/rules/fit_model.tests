@@ -1,4 +1,5 @@
-// A plain list of the ways to fill an outline with loose pieces, whether or not they can be hinged.
+// A slow, plain list of the ways to fill an outline with loose pieces, whether or not they can be
+// hinged. The verdict and the mending are tested against it, so it shares none of their search.
 import ./board { Board }
 import ./chain { Chain }
 import ./dissection { Dissection }
