@@ -55,6 +55,21 @@ test "the answer replaces wrong hinges, and plays from the first figure" {
   expect tab.is_visible("2 of 2 hinges") and tab.is_disabled("Hint")
 }
 
+test "a paused answer asks to be played, and a reload brings back the player's own board" {
+  set_time_limit(120s)
+  tab = open_puzzle("3-34")
+  pinned_at = corner_at(tab, 6)
+  tab.click("Pin red and blue at corner 6")
+  tab.click("Pause the loops")
+  tab.click("Answer")
+  expect sentence(tab) == "Play the loops to see how the heart swings into the fish."
+  tab.click("Play the loops")
+  expect sentence(tab) == "Here's one way the heart swings into the fish."
+  tab.reload()
+  expect tab.is_visible("1 of 2 hinges") and pins(tab) == [pinned_at]
+  expect tab.is_disabled("Undo") and tab.count(css(".shelf li")) == 0
+}
+
 const can_make_ribbon = "Your hinges can make the ribbon."
 
 fn marked_corner(tab: BrowserTab) -> Int {

@@ -55,6 +55,16 @@ test "hinges are still there after a reload, and after a slip onto another puzzl
   expect tab.is_visible("2 of 2 hinges")
 }
 
+test "pressing Classic while it's open keeps the board, and starts Undo and the hints afresh" {
+  tab = open_tab("/?puzzle=classic")
+  tab.click("Pin red and yellow at corner 1")
+  tab.click("Hint")
+  expect tab.is_enabled("Undo") and tab.count(css(".hinted")) == 1
+  tab.click("Classic")
+  expect tab.is_visible("1 of 3 hinges")
+  expect tab.is_disabled("Undo") and tab.count(css(".hinted")) == 0
+}
+
 type Return = reload | back | link
 
 fn leave_and_return(tab: BrowserTab, way: Return) {
@@ -122,4 +132,16 @@ test "a puzzle can be played when its draft can't be read or saved" {
   tab.set_storage_full(true)
   tab.click("Pin red and yellow at corner 1")
   expect tab.is_visible("1 of 2 hinges")
+}
+
+test "a board that can't be saved gets no warning, and an older one doesn't come back for it" {
+  set_time_limit(120s)
+  tab = open_tab("/?puzzle=3-34")
+  tab.click("Pin red and yellow at corner 1")
+  tab.set_storage_full(true)
+  tab.click("Pin yellow and blue at corner 4")
+  expect tab.is_visible("2 of 2 hinges")
+  expect tab.screen() == pinned_heart(browser: "with room").screen()
+  tab.reload()
+  expect tab.is_visible("0 of 2 hinges")
 }

@@ -60,6 +60,25 @@ test "a hinge that's pinned in the outline is an ordinary one, and is kept with 
   expect tab.is_visible("1 of 2 hinges") and pieces(tab) == fit
 }
 
+test "the outline takes along just the pieces that count as in it, when the window turns tall" {
+  set_time_limit(120s)
+  tab = open_puzzle("3-0", window: (1280, 800))
+  lay(tab, "3-0", [0, 0, 0])
+  tab.click("Turn blue right")
+  expect sentence(tab).starts_with("2 of 3 in the ribbon.")
+  (before, from) = (pieces(tab), corners(tab, ".second-figure")[0])
+  tab.resize(390, 800)
+  (after, to) = (pieces(tab), corners(tab, ".second-figure")[0])
+  expect to != from and after[2] == before[2]
+  for piece in [0, 1] {
+    for i, (x, y) in before[piece] {
+      expect after[piece][i] == (x + to.0 - from.0, y + to.1 - from.1)
+    }
+  }
+
+  expect sentence(tab).starts_with("2 of 3 in the ribbon.")
+}
+
 test "each figure has its own rings, while some pieces are in one and some in the other" {
   (tab, puzzle) = (open_puzzle("4-23"), puzzle_at("4-23"))
   fit = fits_with(puzzle, [3, 0, 0, 2])[0]

@@ -90,6 +90,22 @@ test "three pieces are turned and swapped at once, and the others stay" {
   expect pieces(tab)[..2] == before[..2]
 }
 
+// Turning red would also do in the first, and turning or swapping red and yellow in the second.
+test "where other pieces would do as well, the verdict and the button always pick the same ones" {
+  set_time_limit(120s)
+  (code, turns, named, mended) = each(
+    ("3-10", [2, 3, 0], "turn yellow", [2, 5, 0]),
+    ("3-16", [1, 2, 1], "turn or swap yellow and blue", [1, 4, 5]),
+  )
+  expected = laid_by_hand(code, mended)
+  tab = open_puzzle(code)
+  lay(tab, code, turns)
+  expect sentence(tab) == "Nearly. Keep this pattern, and {named}."
+  red = pieces(tab)[0]
+  tab.click(button)
+  expect pieces(tab) == expected and expected[0] == red
+}
+
 test "there's no button unless the verdict is Nearly" {
   set_time_limit(120s)
   (tab, puzzle) = (open_puzzle("3-0"), puzzle_at("3-0"))
@@ -267,4 +283,22 @@ test "the other controls work at once after the button, and its place does after
   wait(1s)
   tab.tap("Back to pinning")
   expect tab.is_disabled("Back to pinning")
+}
+
+test "the button's place stays quiet for its second, though Undo brings the button back" {
+  set_time_limit(120s)
+  tab = open_puzzle("3-0", frame_rate: 4)
+  lay(tab, "3-0", [0, 0, 0])
+  box = tab.bounding_box(button)
+  (x, y) = (box.x + box.width / 2.0, box.y + box.height / 2.0)
+  press_at(tab, x, y, has_touch: false)
+  expect sentence(tab) == can_be_hinged
+  tab.press("ctrl+z")
+  expect tab.bounding_box(button).overlaps(box)
+  wait(400ms)
+  press_at(tab, x, y, has_touch: false)
+  expect sentence(tab) == "Nearly. Keep this pattern, and turn red."
+  wait(2s)
+  press_at(tab, x, y, has_touch: false)
+  expect sentence(tab) == can_be_hinged
 }

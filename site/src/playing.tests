@@ -96,8 +96,8 @@ pub fn open_puzzle(
 }
 
 // Opens the first puzzle, and pins the two hinges that make the fish.
-pub fn pinned_heart() -> BrowserTab {
-  tab = open_tab("/")
+pub fn pinned_heart(browser: Str = "tab") -> BrowserTab {
+  tab = open_tab("/", browser: browser)
   tab.click("Pin red and yellow at corner 1")
   tab.click("Pin yellow and blue at corner 4")
   tab

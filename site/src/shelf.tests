@@ -40,14 +40,27 @@ test "hinges that close in two ways leave both solutions on the shelf" {
   expect tab.is_visible("2 solutions")
 }
 
-fn solve_at(tab: BrowserTab, code: Str, rings: [(Str, Int)], turns: [(Str, Int)]) {
-  tab.visit("/?puzzle={code}")
+fn pin_and_turn(tab: BrowserTab, rings: [(Str, Int)], turns: [(Str, Int)]) {
   for (pair, corner) in rings { press_ring(tab, ring_at(corner), "Pin {pair}") }
   for (color, steps) in turns {
     for _ in 0..steps { tab.press_in("The {color} piece", "enter") }
   }
 
   expect sentence(tab).starts_with("Solved!")
+}
+
+fn solve_at(tab: BrowserTab, code: Str, rings: [(Str, Int)], turns: [(Str, Int)]) {
+  tab.visit("/?puzzle={code}")
+  pin_and_turn(tab, rings, turns)
+}
+
+test "one pin through three pieces is another solution, if other pairs were pinned" {
+  set_time_limit(120s)
+  tab = open_tab("/?puzzle=3-51")
+  pin_and_turn(tab, [("red and yellow", 4), ("red and blue", 4)], [("yellow", 2), ("blue", 4)])
+  tab.click("Try it again")
+  pin_and_turn(tab, [("red and yellow", 4), ("yellow and blue", 4)], [("yellow", 2), ("blue", 2)])
+  expect tab.is_visible("2 solutions")
 }
 
 test "two addresses that look the same give one solution, and other colors give another" {
@@ -103,6 +116,13 @@ test "someone who comes back gets a fresh puzzle, and can play an old one again"
   expect tab.address() != "/?puzzle=3-34"
   tab.click("Play heart to fish again")
   expect tab.address() == "/?puzzle=3-34" and tab.texts(css(".caption")) == ["heart", "fish"]
+}
+
+test "someone who last solved Classic comes back to a fresh puzzle of four pieces" {
+  set_time_limit(120s)
+  solve(open_tab("/?puzzle=classic"), puzzle_at("classic"))
+  tab = open_tab("/")
+  expect tab.address().starts_with("/?puzzle=4-") and tab.is_visible("0 of 3 hinges")
 }
 
 test "an answer that was revealed doesn't go on the shelf" {
