@@ -62,15 +62,15 @@ fn on_pinning() -> Text {
 fn on_fit(fit: Fit) -> Text {
   match fit {
     :can_be_hinged => "This fit can be hinged. Click its rings to make one chain."
-    :nearly([only]) => "Nearly. Keep this pattern, and turn {paint(only).name}."
-    :nearly(pieces) => "Nearly. Keep this pattern, and turn or swap {color_list(pieces)}."
+    :nearly(remedy) => "Nearly. Keep this pattern, and {what_to_change(remedy.pieces)}."
     :cannot_be_hinged => "This pattern can't be hinged. Try another."
   }
 }
 
-fn color_list(pieces: [Int]) -> Text {
+fn what_to_change(pieces: [Int]) -> Text {
   names: List<Text> = pieces.map(piece => paint(piece).name)
-  "{names[..names.size - 1].join(", ")} and {names[names.size - 1]}"
+  if names is [only] { return "turn {only}" }
+  "turn or swap {names[..names.size - 1].join(", ")} and {names[names.size - 1]}"
 }
 
 fn on_swinging() -> Text {

@@ -6,22 +6,25 @@ import ./grid { Grid, Placement }
 import ./polygon { Polygon, is_covered_once, is_tiling }
 import ./solver
 
-// A fit that can nearly be hinged comes with the pieces to turn or swap.
-pub type Fit = can_be_hinged | nearly(pieces: List<Int>) | cannot_be_hinged
+pub type Fit = can_be_hinged | nearly(Remedy) | cannot_be_hinged
+
+// The pieces to turn or swap, and every way to lay the pattern that changes just those and can be
+// hinged. A way is in the puzzle's coordinates, as `closing_of` gives them.
+pub data Remedy { pieces: List<Int>, ways: List<List<Placement>> }
 
 pub fn judge(board: Board, puzzle: Dissection) -> Fit? {
   require board.is_for(puzzle)
   claim (result is not none) == is_fit(board)
   claim (result is some(:can_be_hinged)) == (hinged(board, puzzle) is not none)
-  claim if result is some(:nearly(pieces)) {
+  claim if result is some(:nearly(remedy)) {
     any answer: Dissection {
-      is_mended_by(puzzle, closing_of(board, puzzle), pieces, answer)
+      is_mended_by(puzzle, closing_of(board, puzzle), remedy.pieces, answer)
     }
   }
 
   if not is_fit(board) { return none }
   if hinged(board, puzzle) is not none { return Fit.can_be_hinged }
-  Fit.nearly(fewest_to_change(puzzle, closing_of(board, puzzle)) else return Fit.cannot_be_hinged)
+  Fit.nearly(smallest_remedy(puzzle, closing_of(board, puzzle)) else return Fit.cannot_be_hinged)
 }
 
 fn is_fit(board: Board) -> Bool {
@@ -108,25 +111,26 @@ pub fn closing_of(board: Board, puzzle: Dissection) -> List<Placement> {
 }
 
 // Of the answers that have the same cut lines, it goes by one in which the fewest pieces differ.
-fn fewest_to_change(puzzle: Dissection, closing: [Placement]) -> List<Int>? {
+fn smallest_remedy(puzzle: Dissection, closing: [Placement]) -> Remedy? {
   require closing.size == puzzle.closing.size
-  claim if result is some(pieces) {
-    any answer: Dissection { is_mended_by(puzzle, closing, pieces, answer) }
+  claim if result is some(remedy) {
+    any answer: Dissection { is_mended_by(puzzle, closing, remedy.pieces, answer) }
   }
 
   bare = Chain(puzzle.chain.grid, puzzle.chain.pieces)
   ways = solver.closings_on(bare.laid(closing), bare)
-  for way in ways.sorted_by(it => changed_pieces(bare.grid, closing, it).size) {
+    .map(way => (changed_pieces(bare.grid, closing, way), way))
+  for (_, way) in ways.sorted_by(it => it.0.size) {
     answer = puzzle.refitted(bare, way) else continue
     pieces = changed_pieces(bare.grid, closing, answer.closing)
     prove is_mended_by(puzzle, closing, pieces, answer)
-    return pieces
+    return Remedy { pieces, ways: ways.filter(it => it.0 == pieces).map(it => it.1) }
   }
 
   none
 }
 
-pub fn changed_pieces(grid: Grid, before: [Placement], after: [Placement]) -> List<Int> {
+fn changed_pieces(grid: Grid, before: [Placement], after: [Placement]) -> List<Int> {
   List.filled_by(before.size, piece => piece).filter(piece => {
     before[piece].shift != after[piece].shift
       or grid.steps_between(before[piece].turn, after[piece].turn) != 0

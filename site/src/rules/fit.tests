@@ -17,7 +17,8 @@ test "there's a verdict only while all the pieces fit and the chain isn't whole"
 
 test "turning one piece comes before swapping two" {
   puzzle = Code.fresh(3, 0).build()
-  expect judge(board_with(puzzle, fits_with(puzzle, [0, 0, 0])[0]), puzzle) is some(:nearly([0]))
+  board = board_with(puzzle, fits_with(puzzle, [0, 0, 0])[0])
+  expect judge(board, puzzle) is some(:nearly(Remedy { pieces: [0], .. }))
 }
 
 // For each answer that has these cut lines, the pieces that lie differently in it.
@@ -51,7 +52,8 @@ test "the verdict agrees with a plain list of every answer, whatever has been pi
         expect fewest == 0 and answer.closing == fit
         expect answer.chain.hinges.starts_with(board.chain.hinges)
       }
-      :nearly(pieces) => expect ways.has(pieces) and fewest == pieces.size and fewest != 0
+      :nearly(Remedy { pieces, .. }) =>
+        expect ways.has(pieces) and fewest == pieces.size and fewest != 0
       :cannot_be_hinged => expect ways.is_empty()
     }
   }
@@ -76,5 +78,6 @@ test "pinning whatever the rings allow, in any order, solves just the fits that 
 test "the fit that's hardest to judge gets its verdict in good time" {
   set_time_limit(10s)
   (puzzle, fit) = hardest_fit()
-  expect judge(board_with(puzzle, fit), puzzle) is some(:nearly([_, _, _, _]))
+  expect judge(board_with(puzzle, fit), puzzle)
+    is some(:nearly(Remedy { pieces: [_, _, _, _], .. }))
 }

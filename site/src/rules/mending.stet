@@ -2,10 +2,9 @@
 import ./board { Board }
 import ./chain { Chain, Hinge, is_shut }
 import ./dissection { Dissection }
-import ./fit { changed_pieces, hinged, judge }
+import ./fit { hinged, judge }
 import ./grid { Placement }
 import ./polygon { Polygon, fills, is_covered_once }
-import ./solver
 
 // The mended board, or else one of the player's hinges that has to come out first.
 pub type Mending = moved(Board) | blocked(Hinge)
@@ -29,17 +28,18 @@ pub fn mend(board: Board, puzzle: Dissection) -> Mending? {
   }
 
   // It moves no piece that the verdict didn't name.
-  claim if result is some(:moved(mended)) and judge(board, puzzle) is some(:nearly(named)) {
+  claim if result is some(:moved(mended)) and judge(board, puzzle) is some(:nearly(remedy)) {
     every piece, placement in board.placements {
-      named.has(piece) or mended.placements[piece] == placement
+      remedy.pieces.has(piece) or mended.placements[piece] == placement
     }
   }
 
-  some(:nearly(named)) = judge(board, puzzle) else return none
-  way = ways_to_lay(named, board).min_by(it => torn_hinges(board.chain, it).size)
-    else panic("the verdict named pieces that can't mend the fit")
-  wanted = List.filled_by(board.placements.size, piece => if named.has(piece) {
-    way[piece]
+  some(:nearly(remedy)) = judge(board, puzzle) else return none
+  way = remedy.ways.min_by(it => torn_hinges(board.chain, it).size)
+    else panic("a remedy has no way")
+  shift = board.outline[0].minus(puzzle.second.outline[0])
+  wanted = List.filled_by(board.placements.size, piece => if remedy.pieces.has(piece) {
+    way[piece].slid(shift)
   } else {
     board.placements[piece]
   })
@@ -47,22 +47,15 @@ pub fn mend(board: Board, puzzle: Dissection) -> Mending? {
   if torn_hinges(board.chain, wanted).first() is some(hinge) { return Mending.blocked(hinge) }
   var mended = board
   mended.move_to(wanted)
-  if hinged(mended, puzzle) is none
-      or not has_same_cuts(
-        mended.chain.laid(mended.placements),
-        board.chain.laid(board.placements),
-      ) {
+
+  // The search that lists the ways isn't proved. So the new fit is checked on every press, and the
+  // claims that it can be hinged and has the same cut lines rest on that.
+  (before, after) = (board.chain.laid(board.placements), mended.chain.laid(mended.placements))
+  if hinged(mended, puzzle) is none or not has_same_cuts(after, before) {
     panic("the search gave a way that doesn't mend the fit")
   }
 
   Mending.moved(mended)
-}
-
-// The ways to fill the board's pattern that could be hinged, in which just these pieces differ.
-fn ways_to_lay(pieces: [Int], board: Board) -> List<List<Placement>> {
-  bare = Chain(board.chain.grid, board.chain.pieces)
-  solver.closings_on(bare.laid(board.placements), bare)
-    .filter(way => changed_pieces(bare.grid, board.placements, way) == pieces)
 }
 
 fn torn_hinges(chain: Chain, placements: [Placement]) -> List<Hinge> {

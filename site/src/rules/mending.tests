@@ -37,14 +37,16 @@ test "mending agrees with a plain list of every answer, and costs as few hinges 
       board.toggle(hinge) catch :already_joined { continue }
     }
 
-    some(:nearly(named)) = judge(board, puzzle) else {
+    some(:nearly(remedy)) = judge(board, puzzle) else {
       expect mend(board, puzzle) is none
       continue
     }
 
     ways = answers.filter(way => {
       pattern_of(puzzle.chain.laid(way)) == pattern_of(puzzle.chain.laid(fit))
-        and List.filled_by(fit.size, it => it).all(it => named.has(it) or way[it] == fit[it])
+        and List
+          .filled_by(fit.size, it => it)
+          .all(it => remedy.pieces.has(it) or way[it] == fit[it])
     })
 
     hinges = copy board.chain.hinges
