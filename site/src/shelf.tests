@@ -33,7 +33,10 @@ test "hinges that close in two ways leave both solutions on the shelf" {
   puzzle = Code.fresh(3, 10).build()
   tab = open_tab("/?puzzle=3-10")
   for turns in [[0, 3, 4], [0, 5, 0]] {
-    solve(tab, puzzle.rehinged(puzzle.chain, turns) else panic("those turns don't close it"))
+    solve(
+      tab,
+      puzzle.answer_from_turns(puzzle.chain, turns) else panic("those turns don't close it"),
+    )
     tab.click("Try it again")
   }
 

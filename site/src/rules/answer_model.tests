@@ -44,7 +44,7 @@ fn Attempt.laying(self, piece: Int, placement: Placement) -> Attempt? {
 fn Attempt.endings(self, puzzle: Dissection, untried: [Hinge]) -> List<Dissection> {
   if @chain.is_whole() {
     turns = @placements.keys().sorted().filter_map(piece => @placements.get(piece)?.turn)
-    return [puzzle.rehinged(@chain, turns) else return []]
+    return [puzzle.answer_from_turns(@chain, turns) else return []]
   }
 
   hinge = untried.first_where(it => @placements.has(it.first) != @placements.has(it.second))

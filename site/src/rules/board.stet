@@ -136,7 +136,7 @@ pub fn Board.answer(self, puzzle: Dissection) -> Dissection? {
     found.is_made_of(@chain, puzzle.first, puzzle.second) and found.has_angles(turns)
   }
 
-  puzzle.rehinged(@chain, @placements.map(placement => placement.turn))
+  puzzle.answer_from_turns(@chain, @placements.map(placement => placement.turn))
 }
 
 pub fn Board.bring_home(edit self) {

@@ -221,6 +221,14 @@ pub fn Chain.would_tear(self, hinge: Hinge, placements: [Placement]) -> Bool {
   @grid.place(hinge.at, placements[hinge.first]) != @grid.place(hinge.at, placements[hinge.second])
 }
 
+// The chain's own hinges that would be pulled apart, if the pieces were laid like this.
+pub fn Chain.torn_hinges(self, placements: [Placement]) -> List<Hinge> {
+  claim every hinge in result { @hinges.has(hinge) }
+  claim result.is_empty() == every hinge in @hinges { is_shut(@grid, hinge, placements) }
+
+  @hinges.filter(hinge => @would_tear(hinge, placements))
+}
+
 // Every hinge whose two corners would still meet, if the pieces were laid like this.
 pub fn Chain.shut_hinges(self, placements: [Placement]) -> List<Hinge> {
   claim every hinge: Hinge {

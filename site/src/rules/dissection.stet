@@ -119,8 +119,8 @@ pub fn Dissection.of(
   Dissection { chain, first, second, closing }
 }
 
-// The same two figures, made by another chain.
-pub fn Dissection.rehinged(self, chain: Chain, turns: [Int]) -> Dissection? {
+// An answer to this puzzle from a whole chain and its angles. It works out where the pieces go.
+pub fn Dissection.answer_from_turns(self, chain: Chain, turns: [Int]) -> Dissection? {
   claim if result is some(found) {
     found.is_made_of(chain, @first, @second) and found.has_angles(turns)
   }
@@ -132,8 +132,9 @@ pub fn Dissection.rehinged(self, chain: Chain, turns: [Int]) -> Dissection? {
   Dissection.of(chain, copy @first, copy @second, turns)
 }
 
-// An answer with every piece where it is in this one, which has all of that chain's hinges.
-pub fn Dissection.adopting(self, chain: Chain) -> Dissection? {
+// An answer with every piece where it is in this one. It has all of that chain's hinges, and takes
+// the rest from this answer.
+pub fn Dissection.answer_in_same_places(self, chain: Chain) -> Dissection? {
   require chain.pieces == @chain.pieces and chain.grid == @chain.grid
   claim (result is not none) == chain.holds(@closing)
   claim if result is some(found) {
@@ -142,14 +143,15 @@ pub fn Dissection.adopting(self, chain: Chain) -> Dissection? {
       and found.closing == @closing
   }
 
-  if chain.hinges.any(hinge => chain.would_tear(hinge, @closing)) { return none }
+  if not chain.torn_hinges(@closing).is_empty() { return none }
   whole = chain.joined_by(@chain.hinges)
   proof joins_all_is_whole(whole, @chain)
   Dissection { ..self, chain: whole }
 }
 
-// An answer with every piece laid like this, which has all of that chain's hinges.
-pub fn Dissection.refitted(self, chain: Chain, closing: [Placement]) -> Dissection? {
+// An answer to this puzzle with every piece laid like this. It has all of that chain's hinges, and
+// finds the rest where corners meet.
+pub fn Dissection.answer_from_places(self, chain: Chain, closing: [Placement]) -> Dissection? {
   require chain.pieces == @chain.pieces and closing.size == chain.pieces.size
   claim if result is some(found) {
     found.chain.extends(chain)
@@ -169,7 +171,7 @@ pub fn Dissection.refitted(self, chain: Chain, closing: [Placement]) -> Dissecti
     }
   }
 
-  if chain.hinges.any(hinge => chain.would_tear(hinge, closing)) { return none }
+  if not chain.torn_hinges(closing).is_empty() { return none }
   whole = chain.joined_by(chain.shut_hinges(closing))
   prove every other: Chain {
     if other.pieces == chain.pieces

@@ -66,7 +66,7 @@ pub fn hinged(board: Board, puzzle: Dissection) -> Dissection? {
   }
 
   if not is_fit(board) { return none }
-  puzzle.refitted(board.chain, closing_of(board, puzzle))
+  puzzle.answer_from_places(board.chain, closing_of(board, puzzle))
 }
 
 // Nobody is left stuck with a fit that can be hinged. Whichever rings they chose, once every ring
@@ -121,7 +121,7 @@ fn smallest_remedy(puzzle: Dissection, closing: [Placement]) -> Remedy? {
   ways = solver.closings_on(bare.laid(closing), bare)
     .map(way => (changed_pieces(bare.grid, closing, way), way))
   for (_, way) in ways.sorted_by(it => it.0.size) {
-    answer = puzzle.refitted(bare, way) else continue
+    answer = puzzle.answer_from_places(bare, way) else continue
     pieces = changed_pieces(bare.grid, closing, answer.closing)
     prove is_mended_by(puzzle, closing, pieces, answer)
     return Remedy { pieces, ways: ways.filter(it => it.0 == pieces).map(it => it.1) }

@@ -44,7 +44,8 @@ pub fn Guide.follow(edit self, chain: Chain) -> Verdict {
   if chain.hinges.is_empty() { return :no_hinges }
 
   // The same places are tried first, so that earlier hints stay true if they can.
-  own = @solution.adopting(chain) else solver.close(chain, @solution, pieces_shown: @pieces_shown)
+  own = @solution.answer_in_same_places(chain)
+    else solver.close(chain, @solution, pieces_shown: @pieces_shown)
   @solution = own else return :cannot_close
   :can_close
 }
@@ -145,10 +146,7 @@ pub fn Guide.hint_about_fit(edit self, board: Board) -> Hint? {
 fn Guide.hinge_clue(self, chain: Chain) -> Clue {
   require chain.pieces == @solution.chain.pieces
 
-  if chain.hinges.first_where(it => chain.would_tear(it, @solution.closing)) is some(wrong) {
-    return :unpin(wrong)
-  }
-
+  if chain.torn_hinges(@solution.closing).first() is some(wrong) { return :unpin(wrong) }
   missing = @solution.chain.hinges.first_where(it => not chain.are_joined(it.first, it.second))
   proof if missing is none { joins_all_is_whole(chain, @solution.chain) }
   :pin(missing else return :swing)

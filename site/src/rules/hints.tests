@@ -30,7 +30,7 @@ test "hints follow hinges that work only with the pieces in other places than th
   (seed, chain_seed) = each((8, 0), (24, 13), (29, 23))
   puzzle = Code.fresh(7, seed).build()
   chain = random_chain(puzzle, puzzle.chain.possible_hinges(), chain_seed)
-  expect puzzle.rehinged(chain, puzzle.turns()) is none
+  expect puzzle.answer_from_turns(chain, puzzle.turns()) is none
   var guide = Guide(puzzle)
   expect guide.hint(chain).verdict == :can_close and guide.solution.chain == chain
 }

@@ -20,7 +20,7 @@ test "every kind of solution comes back as it was saved" {
 test "an answer is the same whatever order it was pinned in, and whatever its address" {
   solution = Code.classic.build()
   backward = pinned(:square, solution.chain.pieces, solution.chain.hinges.reversed())
-  again = solution.rehinged(backward, solution.turns()) else panic("an answer was refused")
+  again = solution.answer_from_turns(backward, solution.turns()) else panic("an answer was refused")
   expect Keepsake(:classic, solution).is_same_answer(Keepsake(:classic, again))
   expect Keepsake(:classic, solution).is_same_answer(Keepsake(:fresh(4, 0), again))
 }

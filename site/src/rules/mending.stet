@@ -1,9 +1,8 @@
 // Doing what the verdict says, for a fit that can nearly be hinged.
 import ./board { Board }
-import ./chain { Chain, Hinge, is_shut }
+import ./chain { Hinge }
 import ./dissection { Dissection }
 import ./fit { hinged, judge }
-import ./grid { Placement }
 import ./polygon { Polygon, fills, is_covered_once }
 
 // The mended board, or else one of the player's hinges that has to come out first.
@@ -35,8 +34,7 @@ pub fn mend(board: Board, puzzle: Dissection) -> Mending? {
   }
 
   some(:nearly(remedy)) = judge(board, puzzle) else return none
-  way = remedy.ways.min_by(it => torn_hinges(board.chain, it).size)
-    else panic("a remedy has no way")
+  way = remedy.ways.min_by(it => board.chain.torn_hinges(it).size) else panic("a remedy has no way")
   shift = board.outline[0].minus(puzzle.second.outline[0])
   wanted = List.filled_by(board.placements.size, piece => if remedy.pieces.has(piece) {
     way[piece].slid(shift)
@@ -44,7 +42,7 @@ pub fn mend(board: Board, puzzle: Dissection) -> Mending? {
     board.placements[piece]
   })
 
-  if torn_hinges(board.chain, wanted).first() is some(hinge) { return Mending.blocked(hinge) }
+  if board.chain.torn_hinges(wanted).first() is some(hinge) { return Mending.blocked(hinge) }
   var mended = board
   mended.move_to(wanted)
 
@@ -56,13 +54,6 @@ pub fn mend(board: Board, puzzle: Dissection) -> Mending? {
   }
 
   Mending.moved(mended)
-}
-
-fn torn_hinges(chain: Chain, placements: [Placement]) -> List<Hinge> {
-  claim every hinge in result { chain.hinges.has(hinge) }
-  claim result.is_empty() == every hinge in chain.hinges { is_shut(chain.grid, hinge, placements) }
-
-  chain.hinges.filter(hinge => chain.would_tear(hinge, placements))
 }
 
 // Whether each shape covers just the same ground as one of the others, and the other way round.

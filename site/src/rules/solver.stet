@@ -15,14 +15,13 @@ pub fn close(chain: Chain, puzzle: Dissection, pieces_shown: Int = 0) -> Dissect
     found.chain.extends(chain) and found.first == puzzle.first and found.second == puzzle.second
   }
 
-  hinges = chain.possible_hinges()
   pieces = List.filled_by(chain.pieces.size, piece => piece)
-  ways = closings(chain, berths_in(puzzle.second.outline, chain), pieces, hinges)
+  ways = closings(chain, berths_in(puzzle.second.outline, chain), pieces, chain.possible_hinges())
     .map(closing => (puzzle.moved_pieces(pieces_shown, closing).size, closing))
   for (_, closing) in ways.sorted_by(way => way.0) {
-    shut = hinges.filter(hinge => not chain.would_tear(hinge, closing))
+    whole = chain.joined_by(chain.shut_hinges(closing))
     turns = closing.map(placement => placement.turn)
-    if puzzle.rehinged(chain.joined_by(shut), turns) is some(found) { return found }
+    if puzzle.answer_from_turns(whole, turns) is some(found) { return found }
   }
 
   none
