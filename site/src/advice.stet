@@ -2,8 +2,8 @@
 import ./drawing { paint, pair_name }
 import ./game
 import ./playback
-import ./rules/fit { Fit }
-import ./rules/hints { Clue, Hint, Verdict }
+import ./rules/fit { Verdict }
+import ./rules/hints { Clue, Hint, Outlook }
 
 pub fn advice() -> Text {
   if game.ending is some(ending) { return on_ending(ending.is_revealed) }
@@ -29,11 +29,11 @@ fn on_ending(is_revealed: Bool) -> Text {
 fn on_hint(hint: Hint) -> Text {
   reason = if hint.is_about_fit { "fit" } else { "hinges" }
   notice = if hint.has_moved_places { "The places have moved to suit your {reason}. " } else { "" }
-  on_verdict(hint.verdict) + notice + on_clue(hint.clue)
+  on_outlook(hint.outlook) + notice + on_clue(hint.clue)
 }
 
-fn on_verdict(verdict: Verdict) -> Text {
-  match verdict {
+fn on_outlook(outlook: Outlook) -> Text {
+  match outlook {
     :no_hinges => ""
     :can_close => "Your hinges can make the {game.puzzle.second.name}. "
     :cannot_close => "These hinges can't make the {game.puzzle.second.name}. "
@@ -50,7 +50,7 @@ fn on_clue(clue: Clue) -> Text {
 }
 
 fn on_pinning() -> Text {
-  if game.fit is some(fit) { return on_fit(fit) }
+  if game.verdict is some(verdict) { return on_verdict(verdict) }
   target = game.puzzle.second.name
   if game.board.is_all_home() {
     "Click a ring to pin two corners that will still touch in the {target}. Or fit the pieces in, and pin them there."
@@ -59,8 +59,8 @@ fn on_pinning() -> Text {
   }
 }
 
-fn on_fit(fit: Fit) -> Text {
-  match fit {
+fn on_verdict(verdict: Verdict) -> Text {
+  match verdict {
     :can_be_hinged => "This fit can be hinged. Click its rings to make one chain."
     :nearly(remedy) => "Nearly. Keep this pattern, and {what_to_change(remedy.pieces)}."
     :cannot_be_hinged => "This pattern can't be hinged. Try another."

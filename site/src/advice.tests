@@ -104,7 +104,7 @@ test "the answer has the player's hinge, though their chain isn't whole" {
   expect pins(tab) == expected
 }
 
-test "one hinge that no answer has gets a verdict, and has to come out" {
+test "one hinge that no answer has is said not to work, and has to come out" {
   tab = open_tab("/?puzzle=3-34")
   press_ring(tab, ring_at(6), "Pin red and blue")
   expect take_hint(tab)
@@ -153,20 +153,20 @@ fn swing_onto_color(tab: BrowserTab, color: Paint) {
 test "doing as the hints say solves seven pieces, and keeps a hinge that half of the answers have" {
   set_time_limit(120s)
   tab = open_puzzle("7-227120")
-  verdict = "Your hinges can make the {tab.texts(css(".caption"))[1]}. "
+  outlook = "Your hinges can make the {tab.texts(css(".caption"))[1]}. "
   press_ring(tab, ring_at(2), "Pin red and pink")
   for _ in 0..7 {
-    expect take_hint(tab).starts_with("{verdict}The outline now shows")
+    expect take_hint(tab).starts_with("{outlook}The outline now shows")
   }
 
   for _ in 0..5 {
     (opening, rest) = take_hint(tab).cut_text("Pin ")
-    expect opening == verdict
+    expect opening == outlook
     pair = (rest else "").cut_text(" at ").0
     press_ring(tab, ring_at(marked_corner(tab)), "Pin {pair}")
   }
 
-  expect take_hint(tab) == "{verdict}Swing each piece onto its color."
+  expect take_hint(tab) == "{outlook}Swing each piece onto its color."
 
   // A piece takes along all that hangs from it, so each round settles those one hinge farther out.
   for _ in Paint.all {

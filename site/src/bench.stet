@@ -46,7 +46,7 @@ view Moves() {
   color = paint(hand.chosen).name
 
   <div class="moves">
-    if game.fit is some(:nearly(_)) {
+    if game.verdict is some(:nearly(_)) {
       <button class="primary mend" on.click={mend()}>"Do it for me"</button>
     }
     <div class="turner {paint(hand.chosen).name}">

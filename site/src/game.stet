@@ -44,7 +44,7 @@ tested claim @ending is not none or @board.answer(@puzzle) is none
 pub live rig = Rig(@board.chain)
 pub live can_take_back = @ending is none and @history.can_undo()
 pub live fitted = @board.fitted()
-pub live fit = judge(@board, @puzzle)
+pub live verdict = judge(@board, @puzzle)
 pub live scene = scene_bounds(@puzzle, @board.outline)
 
 // The places in the outline that hints have given away.

@@ -6,13 +6,13 @@ import ./grid { Grid, Placement }
 import ./polygon { Polygon, is_covered_once, is_tiling }
 import ./solver
 
-pub type Fit = can_be_hinged | nearly(Remedy) | cannot_be_hinged
+pub type Verdict = can_be_hinged | nearly(Remedy) | cannot_be_hinged
 
 // The pieces to turn or swap, and every way to lay the pattern that changes just those and can be
 // hinged. A way is in the puzzle's coordinates, as `closing_of` gives them.
 pub data Remedy { pieces: List<Int>, ways: List<List<Placement>> }
 
-pub fn judge(board: Board, puzzle: Dissection) -> Fit? {
+pub fn judge(board: Board, puzzle: Dissection) -> Verdict? {
   require board.is_for(puzzle)
   claim (result is not none) == is_fit(board)
   claim (result is some(:can_be_hinged)) == (hinged(board, puzzle) is not none)
@@ -23,8 +23,10 @@ pub fn judge(board: Board, puzzle: Dissection) -> Fit? {
   }
 
   if not is_fit(board) { return none }
-  if hinged(board, puzzle) is not none { return Fit.can_be_hinged }
-  Fit.nearly(smallest_remedy(puzzle, closing_of(board, puzzle)) else return Fit.cannot_be_hinged)
+  if hinged(board, puzzle) is not none { return Verdict.can_be_hinged }
+  Verdict.nearly(
+    smallest_remedy(puzzle, closing_of(board, puzzle)) else return Verdict.cannot_be_hinged
+  )
 }
 
 fn is_fit(board: Board) -> Bool {

@@ -8,10 +8,10 @@ import ./solver
 pub type Clue = place(piece: Int) | unpin(Hinge) | pin(Hinge) | swing
 
 // Whether some answer has all of the player's hinges.
-pub type Verdict = no_hinges | can_close | cannot_close
+pub type Outlook = no_hinges | can_close | cannot_close
 
 pub data Hint {
-  verdict: Verdict,
+  outlook: Outlook,
   has_moved_places: Bool = false,
   clue: Clue,
   is_about_fit: Bool = false,
@@ -30,7 +30,7 @@ pub fn Guide.new(take puzzle: Dissection) -> Guide {
 }
 
 // Switches to an answer that has all of the player's hinges, if there is one.
-pub fn Guide.follow(edit self, chain: Chain) -> Verdict {
+pub fn Guide.follow(edit self, chain: Chain) -> Outlook {
   require chain.pieces == @solution.chain.pieces and chain.grid == @solution.chain.grid
   claim (result == :no_hinges) == chain.hinges.is_empty()
 
@@ -52,12 +52,12 @@ pub fn Guide.follow(edit self, chain: Chain) -> Verdict {
 
 pub fn Guide.hint(edit self, chain: Chain) -> Hint {
   require chain.pieces == @solution.chain.pieces and chain.grid == @solution.chain.grid
-  claim (result.verdict == :no_hinges) == chain.hinges.is_empty()
-  claim if result.verdict == :can_close { @solution.chain.extends(chain) }
+  claim (result.outlook == :no_hinges) == chain.hinges.is_empty()
+  claim if result.outlook == :can_close { @solution.chain.extends(chain) }
 
   // It says to take a hinge out only when it has said that the hinges can't work.
   claim if result.clue is :unpin(hinge) {
-    result.verdict == :cannot_close and chain.hinges.has(hinge)
+    result.outlook == :cannot_close and chain.hinges.has(hinge)
   }
 
   // A hinge to pin can be pinned, and is in an answer that has all the others.
@@ -72,7 +72,7 @@ pub fn Guide.hint(edit self, chain: Chain) -> Hint {
 
   // Nothing moves while the hinges fit the answer that's being shown.
   claim if chain.holds(old @solution.closing) {
-    result.verdict != :cannot_close and @solution.closing == old @solution.closing
+    result.outlook != :cannot_close and @solution.closing == old @solution.closing
   }
 
   // It says that the places have moved just when one that was shown covers different ground.
@@ -81,14 +81,14 @@ pub fn Guide.hint(edit self, chain: Chain) -> Hint {
   }
 
   shown = copy @solution.closing
-  verdict = @follow(chain)
+  outlook = @follow(chain)
   has_moved_places = not @solution.moved_pieces(@pieces_shown, shown).is_empty()
   if @pieces_shown == chain.pieces.size {
-    return Hint { verdict, has_moved_places, clue: @hinge_clue(chain) }
+    return Hint { outlook, has_moved_places, clue: @hinge_clue(chain) }
   }
 
   @pieces_shown += 1
-  Hint { verdict, has_moved_places, clue: :place(@pieces_shown - 1) }
+  Hint { outlook, has_moved_places, clue: :place(@pieces_shown - 1) }
 }
 
 // Switches to the player's own fit, if that can be hinged.
@@ -111,8 +111,8 @@ pub fn Guide.hint_about_fit(edit self, board: Board) -> Hint? {
   claim (result is not none) == (hinged(board, old @solution) is not none)
   claim @pieces_shown == old @pieces_shown
   claim if result is some(hint) {
-    (hint.verdict == :no_hinges) == board.chain.hinges.is_empty()
-      and hint.verdict != :cannot_close
+    (hint.outlook == :no_hinges) == board.chain.hinges.is_empty()
+      and hint.outlook != :cannot_close
       and @solution.chain.extends(board.chain)
       and @solution.closing == closing_of(board, old @solution)
   } else {
@@ -136,7 +136,7 @@ pub fn Guide.hint_about_fit(edit self, board: Board) -> Hint? {
   shown = copy @solution.closing
   if not @follow_fit(board) { return none }
   Hint {
-    verdict: if board.chain.hinges.is_empty() { :no_hinges } else { :can_close },
+    outlook: if board.chain.hinges.is_empty() { :no_hinges } else { :can_close },
     has_moved_places: not @solution.moved_pieces(@pieces_shown, shown).is_empty(),
     clue: @hinge_clue(board.chain),
     is_about_fit: true,

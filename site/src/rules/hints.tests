@@ -14,13 +14,13 @@ test "following the hints mends any hinges, and leaves good ones alone" {
     var guide = Guide(puzzle)
     for _ in 0..3 * chain.pieces.size {
       hint = guide.hint(chain)
-      if hint.verdict == :can_close { expect hint.clue is not :unpin(_) }
-      if hint.verdict == :can_close and chain.is_whole() { expect hint.clue is :place(_) | :swing }
+      if hint.outlook == :can_close { expect hint.clue is not :unpin(_) }
+      if hint.outlook == :can_close and chain.is_whole() { expect hint.clue is :place(_) | :swing }
       if hint.clue is :unpin(hinge) { chain.unpin(hinge) }
       if hint.clue is :pin(hinge) { chain.pin(hinge) }
     }
 
-    expect guide.hint(chain) == Hint { verdict: :can_close, clue: :swing }
+    expect guide.hint(chain) == Hint { outlook: :can_close, clue: :swing }
     expect guide.solution.chain.hinges == chain.hinges
   }
 }
@@ -32,13 +32,13 @@ test "hints follow hinges that work only with the pieces in other places than th
   chain = random_chain(puzzle, puzzle.chain.possible_hinges(), chain_seed)
   expect puzzle.answer_from_turns(chain, puzzle.turns()) is none
   var guide = Guide(puzzle)
-  expect guide.hint(chain).verdict == :can_close and guide.solution.chain == chain
+  expect guide.hint(chain).outlook == :can_close and guide.solution.chain == chain
 }
 
 // Besides one of each kind, some whose answers put the pieces in many different places.
 const codes: List<Code> = every_kind + [:fresh(3, 0), :fresh(7, 227120), :fresh(7, 0)]
 
-test "a hint's verdict is true of any hinges, and it follows them if some answer has them all" {
+test "a hint's outlook is true of any hinges, and it follows them if some answer has them all" {
   set_time_limit(240s)
   puzzle = codes[each(0..codes.size)].build()
   answers = every_answer(puzzle)
@@ -46,8 +46,8 @@ test "a hint's verdict is true of any hinges, and it follows them if some answer
   for chain in sample_chains(puzzle, answers) {
     can_close = answers.any(answer => has_all(answer, chain))
     hint = guide.hint(chain)
-    expect (hint.verdict == :can_close) == (can_close and not chain.hinges.is_empty())
-    expect (hint.verdict == :cannot_close) == not can_close
+    expect (hint.outlook == :can_close) == (can_close and not chain.hinges.is_empty())
+    expect (hint.outlook == :cannot_close) == not can_close
     if can_close {
       expect has_all(guide.solution, chain) and hint.clue is not :unpin(_)
     }
@@ -90,7 +90,7 @@ test "the puzzles that are hardest to search get a hint for one hinge in good ti
   hinge = bare.possible_hinges().last_where(it => bare.would_tear(it, puzzle.closing))
     else panic("every hinge works")
   var guide = Guide(puzzle)
-  expect guide.hint(bare.joined_by([hinge])).verdict != :no_hinges
+  expect guide.hint(bare.joined_by([hinge])).outlook != :no_hinges
 }
 
 test "from any hinges, doing as each hint says ends in an answer, and takes out none that work" {
@@ -110,7 +110,7 @@ test "from any hinges, doing as each hint says ends in an answer, and takes out 
       }
     }
 
-    expect guide.hint(chain) == Hint { verdict: :can_close, clue: :swing }
+    expect guide.hint(chain) == Hint { outlook: :can_close, clue: :swing }
     var board = Board(chain, puzzle.second.outline)
     board.move_to(guide.solution.closing)
     expect board.answer(puzzle) is not none
@@ -128,7 +128,7 @@ test "hints lead from any fit that can be hinged to its solve, and move just the
       has_moved_places = moved_between(puzzle, answer, shown) > 0
       for pinned in 0..puzzle.chain.hinges.size {
         hint = guide.hint_about_fit(board) else panic("the fit got no hint")
-        expect hint.verdict == if pinned == 0 { Verdict.no_hinges } else { Verdict.can_close }
+        expect hint.outlook == if pinned == 0 { Outlook.no_hinges } else { Outlook.can_close }
         expect hint.has_moved_places == (has_moved_places and pinned == 0)
         expect guide.pieces_shown == shown and guide.solution.closing == answer.closing
         :pin(hinge) = hint.clue else panic("the hint isn't to pin")
