@@ -27,7 +27,7 @@ fn on_ending(is_revealed: Bool) -> Text {
 }
 
 fn on_hint(hint: Hint) -> Text {
-  reason = if hint.is_about_fit { "fit" } else { "hinges" }
+  reason = if hint.basis == :fit { "fit" } else { "hinges" }
   notice = if hint.has_moved_places { "The places have moved to suit your {reason}. " } else { "" }
   on_outlook(hint.outlook) + notice + on_clue(hint.clue)
 }

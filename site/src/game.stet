@@ -179,14 +179,16 @@ fn begin(take opening: Board) {
 
 pub fn give_hint() {
   if @ending is not none { return }
-  hint = @guide.hint_about_fit(@board) else @guide.hint(@board.chain)
-  if not hint.is_about_fit and hint.clue is :pin(_) | :unpin(_) { bring_home() }
+  hint = @guide.hint(@board)
+
+  // Unless it's about a fit, the ring that it marks is in the first figure.
+  if hint.basis == :hinges and hint.clue is :pin(_) | :unpin(_) { bring_home() }
   @remark = :hint(hint)
 }
 
 pub fn show_answer() {
   if @ending is not none { return }
-  if not @guide.follow_fit(@board) { _ = @guide.follow(@board.chain) }
+  _ = @guide.follow(@board)
   set_board_aside()
   @board = Board(@guide.solution.chain, @board.outline)
   @ending = Ending { solution: @guide.solution, since: playback.seconds, is_revealed: true }

@@ -10,11 +10,14 @@ pub type Clue = place(piece: Int) | unpin(Hinge) | pin(Hinge) | swing
 // Whether some answer has all of the player's hinges.
 pub type Outlook = no_hinges | can_close | cannot_close
 
+// What the guide's answer was chosen to suit.
+pub type Basis = fit | hinges
+
 pub data Hint {
+  basis: Basis = :hinges,
   outlook: Outlook,
   has_moved_places: Bool = false,
   clue: Clue,
-  is_about_fit: Bool = false,
 }
 
 pub type Guide { pub readonly solution: Dissection, pub readonly pieces_shown: Int = 0 }
@@ -29,8 +32,24 @@ pub fn Guide.new(take puzzle: Dissection) -> Guide {
   Guide { solution: puzzle }
 }
 
+// Switches to the answer that suits the player best. That's their own fit, if it can be hinged.
+pub fn Guide.follow(edit self, board: Board) -> (Basis, Outlook) {
+  require board.is_for(@solution)
+  claim (result.0 == :fit) == (hinged(board, old @solution) is not none)
+  claim if result.0 == :fit {
+    @solution.chain.extends(board.chain) and @solution.closing == closing_of(board, old @solution)
+  } else if result.1 == :can_close {
+    @solution.chain.extends(board.chain)
+  } else {
+    identical(self, old self)
+  }
+
+  @solution = hinged(board, @solution) else return (:hinges, @follow_hinges(board.chain))
+  (:fit, if board.chain.hinges.is_empty() { :no_hinges } else { :can_close })
+}
+
 // Switches to an answer that has all of the player's hinges, if there is one.
-pub fn Guide.follow(edit self, chain: Chain) -> Outlook {
+fn Guide.follow_hinges(edit self, chain: Chain) -> Outlook {
   require chain.pieces == @solution.chain.pieces and chain.grid == @solution.chain.grid
   claim (result == :no_hinges) == chain.hinges.is_empty()
 
@@ -50,8 +69,9 @@ pub fn Guide.follow(edit self, chain: Chain) -> Outlook {
   :can_close
 }
 
-pub fn Guide.hint(edit self, chain: Chain) -> Hint {
-  require chain.pieces == @solution.chain.pieces and chain.grid == @solution.chain.grid
+pub fn Guide.hint(edit self, board: Board) -> Hint {
+  require board.is_for(@solution)
+  spec chain = board.chain
   claim (result.outlook == :no_hinges) == chain.hinges.is_empty()
   claim if result.outlook == :can_close { @solution.chain.extends(chain) }
 
@@ -70,8 +90,19 @@ pub fn Guide.hint(edit self, chain: Chain) -> Hint {
   // It says to swing only when the chain is an answer's.
   claim if result.clue == :swing { @solution.chain.hinges == chain.hinges }
 
-  // Nothing moves while the hinges fit the answer that's being shown.
-  claim if chain.holds(old @solution.closing) {
+  // It's about the player's fit just when that can be hinged, and then it shows no new place.
+  claim (result.basis == :fit) == (hinged(board, old @solution) is not none)
+  claim if result.basis == :fit {
+    @pieces_shown == old @pieces_shown
+      and result.outlook != :cannot_close
+      and @solution.closing == closing_of(board, old @solution)
+  }
+
+  // The hinge that it names for a fit has a ring in the outline.
+  claim if result.basis == :fit { result.clue is :pin(hinge) and board.is_match(hinge) }
+
+  // Except to suit a fit, nothing moves while the hinges fit the answer that's being shown.
+  claim if result.basis == :hinges and chain.holds(old @solution.closing) {
     result.outlook != :cannot_close and @solution.closing == old @solution.closing
   }
 
@@ -81,66 +112,16 @@ pub fn Guide.hint(edit self, chain: Chain) -> Hint {
   }
 
   shown = copy @solution.closing
-  outlook = @follow(chain)
+  (basis, outlook) = @follow(board)
   has_moved_places = not @solution.moved_pieces(@pieces_shown, shown).is_empty()
-  if @pieces_shown == chain.pieces.size {
-    return Hint { outlook, has_moved_places, clue: @hinge_clue(chain) }
+
+  // A player whose fit can be hinged needs no more places.
+  if basis == :fit or @pieces_shown == board.chain.pieces.size {
+    return Hint { basis, outlook, has_moved_places, clue: @hinge_clue(board.chain) }
   }
 
   @pieces_shown += 1
-  Hint { outlook, has_moved_places, clue: :place(@pieces_shown - 1) }
-}
-
-// Switches to the player's own fit, if that can be hinged.
-pub fn Guide.follow_fit(edit self, board: Board) -> Bool {
-  require board.is_for(@solution)
-  claim result == (hinged(board, old @solution) is not none)
-  claim if result {
-    @solution.chain.extends(board.chain) and @solution.closing == closing_of(board, old @solution)
-  } else {
-    identical(self, old self)
-  }
-
-  @solution = hinged(board, @solution) else return false
-  true
-}
-
-// While the player's fit can be hinged, they need no more places, and only a ring to pin.
-pub fn Guide.hint_about_fit(edit self, board: Board) -> Hint? {
-  require board.is_for(@solution)
-  claim (result is not none) == (hinged(board, old @solution) is not none)
-  claim @pieces_shown == old @pieces_shown
-  claim if result is some(hint) {
-    (hint.outlook == :no_hinges) == board.chain.hinges.is_empty()
-      and hint.outlook != :cannot_close
-      and @solution.chain.extends(board.chain)
-      and @solution.closing == closing_of(board, old @solution)
-  } else {
-    identical(self, old self)
-  }
-
-  // It marks a ring in the outline, which won't refuse the hinge.
-  claim if result is some(hint) {
-    hint.clue is :pin(hinge)
-      and board.is_match(hinge)
-      and not board.chain.are_joined(hinge.first, hinge.second)
-      and @solution.chain.hinges.has(hinge)
-  }
-
-  claim if result is some(hint) {
-    hint.has_moved_places == any piece in 0..@pieces_shown {
-      not @solution.keeps_place(piece, (old @solution.closing)[piece])
-    }
-  }
-
-  shown = copy @solution.closing
-  if not @follow_fit(board) { return none }
-  Hint {
-    outlook: if board.chain.hinges.is_empty() { :no_hinges } else { :can_close },
-    has_moved_places: not @solution.moved_pieces(@pieces_shown, shown).is_empty(),
-    clue: @hinge_clue(board.chain),
-    is_about_fit: true,
-  }
+  Hint { basis, outlook, has_moved_places, clue: :place(@pieces_shown - 1) }
 }
 
 fn Guide.hinge_clue(self, chain: Chain) -> Clue {

@@ -1,10 +1,12 @@
 import random
 import ./answer_model { every_answer, has_all, sample_chains }
-import ./board { Board }
 import ./fit_model { board_with }
 import ./puzzles { Code }
 import ./room
 import ./samples { every_kind, random_chain }
+
+// The chain in the first figure, where there's no fit for a hint to follow.
+fn at_home(chain: Chain, puzzle: Dissection) -> Board { Board(chain, puzzle.second.outline) }
 
 test "following the hints mends any hinges, and leaves good ones alone" {
   set_time_limit(120s)
@@ -13,14 +15,14 @@ test "following the hints mends any hinges, and leaves good ones alone" {
     var chain = random_chain(puzzle, puzzle.chain.possible_hinges(), seed)
     var guide = Guide(puzzle)
     for _ in 0..3 * chain.pieces.size {
-      hint = guide.hint(chain)
+      hint = guide.hint(at_home(chain, puzzle))
       if hint.outlook == :can_close { expect hint.clue is not :unpin(_) }
       if hint.outlook == :can_close and chain.is_whole() { expect hint.clue is :place(_) | :swing }
       if hint.clue is :unpin(hinge) { chain.unpin(hinge) }
       if hint.clue is :pin(hinge) { chain.pin(hinge) }
     }
 
-    expect guide.hint(chain) == Hint { outlook: :can_close, clue: :swing }
+    expect guide.hint(at_home(chain, puzzle)) == Hint { outlook: :can_close, clue: :swing }
     expect guide.solution.chain.hinges == chain.hinges
   }
 }
@@ -32,7 +34,7 @@ test "hints follow hinges that work only with the pieces in other places than th
   chain = random_chain(puzzle, puzzle.chain.possible_hinges(), chain_seed)
   expect puzzle.answer_from_turns(chain, puzzle.turns()) is none
   var guide = Guide(puzzle)
-  expect guide.hint(chain).outlook == :can_close and guide.solution.chain == chain
+  expect guide.hint(at_home(chain, puzzle)).outlook == :can_close and guide.solution.chain == chain
 }
 
 // Besides one of each kind, some whose answers put the pieces in many different places.
@@ -45,7 +47,7 @@ test "a hint's outlook is true of any hinges, and it follows them if some answer
   var guide = Guide(puzzle)
   for chain in sample_chains(puzzle, answers) {
     can_close = answers.any(answer => has_all(answer, chain))
-    hint = guide.hint(chain)
+    hint = guide.hint(at_home(chain, puzzle))
     expect (hint.outlook == :can_close) == (can_close and not chain.hinges.is_empty())
     expect (hint.outlook == :cannot_close) == not can_close
     if can_close {
@@ -71,14 +73,14 @@ test "a hint moves as few of the places already shown as it can, and says if it 
   for shown in 0..=puzzle.chain.pieces.size {
     for chain in chains {
       var guide = copy showing
-      hint = guide.hint(chain)
+      hint = guide.hint(at_home(chain, puzzle))
       choices = answers.filter(answer => has_all(answer, chain))
       fewest = choices.map(answer => moved_between(puzzle, answer, shown)).min() else 0
       expect moved_between(puzzle, guide.solution, shown) == fewest
       expect hint.has_moved_places == (fewest > 0)
     }
 
-    _ = showing.hint(puzzle.chain)
+    _ = showing.hint(at_home(puzzle.chain, puzzle))
   }
 }
 
@@ -90,7 +92,7 @@ test "the puzzles that are hardest to search get a hint for one hinge in good ti
   hinge = bare.possible_hinges().last_where(it => bare.would_tear(it, puzzle.closing))
     else panic("every hinge works")
   var guide = Guide(puzzle)
-  expect guide.hint(bare.joined_by([hinge])).outlook != :no_hinges
+  expect guide.hint(at_home(bare.joined_by([hinge]), puzzle)).outlook != :no_hinges
 }
 
 test "from any hinges, doing as each hint says ends in an answer, and takes out none that work" {
@@ -100,7 +102,7 @@ test "from any hinges, doing as each hint says ends in an answer, and takes out 
   for start in sample_chains(puzzle, answers) {
     var chain = copy start, guide = Guide(puzzle)
     for _ in 0..3 * chain.pieces.size {
-      match guide.hint(chain).clue {
+      match guide.hint(at_home(chain, puzzle)).clue {
         :unpin(hinge) => {
           expect not answers.any(answer => has_all(answer, chain))
           chain.unpin(hinge)
@@ -110,8 +112,8 @@ test "from any hinges, doing as each hint says ends in an answer, and takes out 
       }
     }
 
-    expect guide.hint(chain) == Hint { outlook: :can_close, clue: :swing }
-    var board = Board(chain, puzzle.second.outline)
+    expect guide.hint(at_home(chain, puzzle)) == Hint { outlook: :can_close, clue: :swing }
+    var board = at_home(chain, puzzle)
     board.move_to(guide.solution.closing)
     expect board.answer(puzzle) is not none
   }
@@ -127,7 +129,8 @@ test "hints lead from any fit that can be hinged to its solve, and move just the
       var board = board_with(puzzle, answer.closing), guide = copy showing
       has_moved_places = moved_between(puzzle, answer, shown) > 0
       for pinned in 0..puzzle.chain.hinges.size {
-        hint = guide.hint_about_fit(board) else panic("the fit got no hint")
+        hint = guide.hint(board)
+        expect hint.basis == :fit
         expect hint.outlook == if pinned == 0 { Outlook.no_hinges } else { Outlook.can_close }
         expect hint.has_moved_places == (has_moved_places and pinned == 0)
         expect guide.pieces_shown == shown and guide.solution.closing == answer.closing
@@ -139,6 +142,6 @@ test "hints lead from any fit that can be hinged to its solve, and move just the
       expect board.answer(puzzle)?.closing == answer.closing
     }
 
-    _ = showing.hint(puzzle.chain)
+    _ = showing.hint(at_home(puzzle.chain, puzzle))
   }
 }
