@@ -7,7 +7,7 @@ import ./motion/rig { Rig }
 import ./motion/scene { placed_outline, scene_bounds }
 import ./playback
 import ./rules/board { Board, Mark }
-import ./rules/chain { Chain, Hinge }
+import ./rules/chain { Hinge }
 import ./rules/dissection { Dissection }
 import ./rules/fit { judge }
 import ./rules/grid { Placement }
@@ -51,7 +51,7 @@ pub live scene = scene_bounds(@puzzle, @board.outline)
 pub live hinted = {
   solution = @guide.solution
   laid = solution.chain.laid(solution.closing)
-  shift = @board.outline[0].minus(solution.second.outline[0])
+  shift = @board.outline_shift(solution)
   List.filled_by(@guide.pieces_shown, piece => Mark { piece, corners: slid(laid[piece], shift) })
 }
 
@@ -64,7 +64,7 @@ fn opening_code() -> Code {
 }
 
 fn empty_board() -> Board {
-  Board(Chain(@puzzle.chain.grid, @puzzle.chain.pieces), placed_outline(@puzzle, @is_tall))
+  Board(@puzzle.chain.without_hinges(), placed_outline(@puzzle, @is_tall))
 }
 
 // The window may have changed shape since the player left it.

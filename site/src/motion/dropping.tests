@@ -21,8 +21,8 @@ const misses = [(0.0, 0.0), (45.0, 0.0), (-30.0, 35.0), (-20.0, -40.0)]
 
 // The loose pieces, filling the outline or else the first figure.
 fn filled(puzzle: Dissection, is_in_outline: Bool) -> Board {
-  var board = Board(Chain(puzzle.chain.grid, puzzle.chain.pieces), placed_outline(puzzle, false))
-  shift = board.outline[0].minus(puzzle.second.outline[0])
+  var board = Board(puzzle.chain.without_hinges(), placed_outline(puzzle, false))
+  shift = board.outline_shift(puzzle)
   if is_in_outline {
     board.move_to(puzzle.closing.map(placement => placement.slid(shift)))
   }

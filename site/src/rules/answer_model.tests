@@ -71,7 +71,7 @@ pub fn has_all(answer: Dissection, chain: Chain) -> Bool {
 // hinges and of others. The last of each run is a whole chain.
 pub fn sample_chains(puzzle: Dissection, answers: [Dissection]) -> List<Chain> {
   var rng = random.new(1)
-  bare = Chain(puzzle.chain.grid, puzzle.chain.pieces)
+  bare = puzzle.chain.without_hinges()
   possible = bare.possible_hinges()
   var runs = possible.map(hinge => [hinge].list())
   for answer in rng.sample(answers, 3) {

@@ -1,7 +1,7 @@
 // The places in an outline where each piece might lie in an answer.
 import ./chain { Chain }
 import ./grid { Placement, Point }
-import ./polygon { Polygon, fills, first_corner }
+import ./polygon { Polygon, first_corner, has_same_ground }
 import ./room { samples }
 
 // A piece as it lies inside the outline.
@@ -80,7 +80,7 @@ pub fn berths_on(parts: [Polygon], chain: Chain) -> List<List<Frozen<Berth>>> {
       for number, part in parts {
         placement = Placement { turn, shift: first_corner(part).minus(top) }
         corners = chain.grid.place_all(piece, placement)
-        if fills([corners], part) {
+        if has_same_ground(corners, part) {
           berths.push(Frozen.of(Berth { placement, corners, footprint: [u32(1) << number] }))
         }
       }

@@ -40,6 +40,11 @@ pub fn Board.is_for(self, puzzle: Dissection) -> Bool {
   @chain.pieces == puzzle.chain.pieces and @chain.grid == puzzle.chain.grid
 }
 
+// How far the outline is from where the puzzle has it.
+pub fn Board.outline_shift(self, puzzle: Dissection) -> Point {
+  @outline[0].minus(puzzle.second.outline[0])
+}
+
 pub fn Board.is_home(self, piece: Int) -> Bool {
   claim if @placements[piece] == Placement {} { result }
   claim if result {

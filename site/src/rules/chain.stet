@@ -57,13 +57,18 @@ pub fn joins_corners(hinge: Hinge, pieces: [Polygon]) -> Bool {
     and pieces[hinge.second].has(hinge.at)
 }
 
+pub fn piece_numbers(count: Int) -> List<Int> { List.filled_by(count, piece => piece) }
+
 pub fn Chain.new(grid: Grid, take pieces: List<Polygon>) -> Chain {
   require pieces.size > 0
   claim result.grid == grid and result.pieces == old pieces and result.hinges.is_empty()
 
-  handles = List.filled_by(pieces.size, piece => piece)
+  handles = piece_numbers(pieces.size)
   Chain { grid, pieces, hinges: [], handles, wings: [] }
 }
+
+// The same pieces, all loose.
+pub fn Chain.without_hinges(self) -> Chain { Chain(@grid, @pieces) }
 
 pub fn Chain.are_joined(self, piece: Int, other: Int) -> Bool {
   // They're joined just when neither can be lifted away from the other without breaking a hinge.

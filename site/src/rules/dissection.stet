@@ -1,9 +1,11 @@
 // A chain that closes into two figures. A puzzle is one of these with its hinges kept secret, and
 // the player's answer is another, so both have to pass the same test.
 import json { Json }
-import ./chain { Chain, joins_all_is_whole, moves_as_one }
+import ./chain { Chain, joins_all_is_whole, moves_as_one, piece_numbers }
 import ./grid { Placement, Point }
-import ./polygon { Polygon, fills, is_covered_once, is_tiling, is_way_into, lays_as_one, way_into }
+import ./polygon {
+  Polygon, fills, has_same_ground, is_covered_once, is_tiling, is_way_into, lays_as_one, way_into,
+}
 
 pub data Figure { name: Text, outline: Polygon }
 pub Figure is Json
@@ -194,7 +196,7 @@ pub fn Dissection.keeps_place(self, piece: Int, placement: Placement) -> Bool {
   claim if placement == @closing[piece] { result }
 
   (grid, corners) = (@chain.grid, @chain.pieces[piece])
-  fills([grid.place_all(corners, placement)], grid.place_all(corners, @closing[piece]))
+  has_same_ground(grid.place_all(corners, placement), grid.place_all(corners, @closing[piece]))
 }
 
 // Which of the first few pieces would be somewhere else, if they were all laid like this.
@@ -203,7 +205,7 @@ pub fn Dissection.moved_pieces(self, count: Int, placements: [Placement]) -> Lis
     result.has(piece) == (0 <= piece < count and not @keeps_place(piece, placements[piece]))
   }
 
-  List.filled_by(count, piece => piece).filter(piece => not @keeps_place(piece, placements[piece]))
+  piece_numbers(count).filter(piece => not @keeps_place(piece, placements[piece]))
 }
 
 pub fn Dissection.turns(self) -> List<Int> { @closing.map(placement => placement.turn) }

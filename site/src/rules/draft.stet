@@ -23,7 +23,7 @@ pub fn Draft.new(board: Board, puzzle: Dissection) -> Draft {
   Draft {
     hinges: board.chain.hinges,
     placements: board.placements,
-    outline_shift: board.outline[0].minus(puzzle.second.outline[0]),
+    outline_shift: board.outline_shift(puzzle),
     traces: board.traces,
   }
 }

@@ -1,6 +1,6 @@
 // The verdict on a fit, which is an outline that the player has filled before their chain is whole.
 import ./board { Board }
-import ./chain { Chain, Hinge, is_shut, joins_all_is_whole }
+import ./chain { Chain, Hinge, is_shut, joins_all_is_whole, piece_numbers }
 import ./dissection { Dissection, closes_into, lying_in_closes }
 import ./grid { Grid, Placement }
 import ./polygon { Polygon, is_covered_once, is_tiling }
@@ -35,8 +35,7 @@ fn is_fit(board: Board) -> Bool {
       and every piece in 0..board.chain.pieces.size { board.fitted_pieces().has(piece) })
 
   fitted = board.fitted_pieces()
-  not board.chain.is_whole()
-    and List.filled_by(board.chain.pieces.size, piece => piece).all(it => fitted.has(it))
+  not board.chain.is_whole() and piece_numbers(board.chain.pieces.size).all(it => fitted.has(it))
 }
 
 // The answer that has the player's fit and all of their hinges, if the fit can be hinged.
@@ -108,8 +107,8 @@ pub fn closing_of(board: Board, puzzle: Dissection) -> List<Placement> {
     }
   }
 
-  shift = puzzle.second.outline[0].minus(board.outline[0])
-  board.placements.map(placement => placement.slid(shift))
+  back = board.outline_shift(puzzle).negated()
+  board.placements.map(placement => placement.slid(back))
 }
 
 // Of the answers that have the same cut lines, it goes by one in which the fewest pieces differ.
@@ -119,7 +118,7 @@ fn smallest_remedy(puzzle: Dissection, closing: [Placement]) -> Remedy? {
     any answer: Dissection { is_mended_by(puzzle, closing, remedy.pieces, answer) }
   }
 
-  bare = Chain(puzzle.chain.grid, puzzle.chain.pieces)
+  bare = puzzle.chain.without_hinges()
   ways = solver.closings_on(bare.laid(closing), bare)
     .map(way => (changed_pieces(bare.grid, closing, way), way))
   for (_, way) in ways.sorted_by(it => it.0.size) {
@@ -133,7 +132,7 @@ fn smallest_remedy(puzzle: Dissection, closing: [Placement]) -> Remedy? {
 }
 
 fn changed_pieces(grid: Grid, before: [Placement], after: [Placement]) -> List<Int> {
-  List.filled_by(before.size, piece => piece).filter(piece => {
+  piece_numbers(before.size).filter(piece => {
     before[piece].shift != after[piece].shift
       or grid.steps_between(before[piece].turn, after[piece].turn) != 0
   })

@@ -1,7 +1,6 @@
 // A slow, plain list of the ways to fill an outline with loose pieces, whether or not they can be
 // hinged. The verdict and the mending are tested against it, so it shares none of their search.
 import ./board { Board }
-import ./chain { Chain }
 import ./dissection { Dissection }
 import ./grid { Placement, Point, cell_side }
 import ./mesh { tiles_in }
@@ -57,8 +56,7 @@ pub fn fits_with(puzzle: Dissection, turns: [Int]) -> List<List<Placement>> {
 // The loose pieces laid like this, in an outline that's well away from the first figure.
 pub fn board_with(puzzle: Dissection, fit: [Placement]) -> Board {
   away = Point { x: 1200, y: -100 }
-  var board =
-    Board(Chain(puzzle.chain.grid, puzzle.chain.pieces), slid(puzzle.second.outline, away))
+  var board = Board(puzzle.chain.without_hinges(), slid(puzzle.second.outline, away))
   board.move_to(fit.map(placement => placement.slid(away)))
   board
 }

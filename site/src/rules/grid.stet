@@ -12,6 +12,7 @@ pub Point is Json
 
 pub fn Point.plus(self, other: Point) -> Point { Point { x: @x + other.x, y: @y + other.y } }
 pub fn Point.minus(self, other: Point) -> Point { Point { x: @x - other.x, y: @y - other.y } }
+pub fn Point.negated(self) -> Point { Point { x: -@x, y: -@y } }
 
 // Twice the area of a triangle. It's positive if the corners run clockwise on the screen, negative
 // in a mirror, and zero if they're in line.

@@ -88,7 +88,7 @@ test "a hint moves as few of the places already shown as it can, and says if it 
 test "the puzzles that are hardest to search get a hint for one hinge in good time" {
   set_time_limit(30s)
   puzzle = Code.fresh(7, each(63, 77, 126, 2281)).build()
-  bare = Chain(puzzle.chain.grid, puzzle.chain.pieces)
+  bare = puzzle.chain.without_hinges()
   hinge = bare.possible_hinges().last_where(it => bare.would_tear(it, puzzle.closing))
     else panic("every hinge works")
   var guide = Guide(puzzle)

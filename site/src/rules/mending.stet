@@ -3,7 +3,7 @@ import ./board { Board }
 import ./chain { Hinge }
 import ./dissection { Dissection }
 import ./fit { hinged, judge }
-import ./polygon { Polygon, fills, is_covered_once }
+import ./polygon { Polygon, has_same_ground, is_covered_once }
 
 // The mended board, or else one of the player's hinges that has to come out first.
 pub type Mending = moved(Board) | blocked(Hinge)
@@ -35,7 +35,7 @@ pub fn mend(board: Board, puzzle: Dissection) -> Mending? {
 
   some(:nearly(remedy)) = judge(board, puzzle) else return none
   way = remedy.ways.min_by(it => board.chain.torn_hinges(it).size) else panic("a remedy has no way")
-  shift = board.outline[0].minus(puzzle.second.outline[0])
+  shift = board.outline_shift(puzzle)
   wanted = List.filled_by(board.placements.size, piece => if remedy.pieces.has(piece) {
     way[piece].slid(shift)
   } else {
@@ -69,5 +69,3 @@ fn has_same_cuts(shapes: [Polygon], others: [Polygon]) -> Bool {
   shapes.all(shape => others.any(other => has_same_ground(shape, other)))
     and others.all(other => shapes.any(shape => has_same_ground(shape, other)))
 }
-
-fn has_same_ground(shape: Polygon, other: Polygon) -> Bool { fills([shape], other) }

@@ -50,6 +50,13 @@ pub fn fills(pieces: [Polygon], outline: [Point]) -> Bool {
   edge.cancel_out(sides)
 }
 
+// Whether two shapes cover just the same ground, from whichever corner each is listed.
+pub fn has_same_ground(shape: Polygon, other: [Point]) -> Bool {
+  claim result == is_covered_once([shape], other)
+
+  fills([shape], other)
+}
+
 // Each spot in the outline is under one piece, and each spot outside it is under none.
 pub spec fn is_covered_once(pieces: [Polygon], outline: [Point]) -> Bool {
   every spot: Spot { layers(pieces, spot) == winding(sides_of(outline), spot) }

@@ -28,6 +28,12 @@ test "a gap, an overlap or an overhang doesn't fill" {
   expect not fills([left, sketch("11 21 23 13")], square)
 }
 
+test "a shape has the same ground from any of its corners, and not once it has moved or shrunk" {
+  expect has_same_ground(sketch("22 02 00 20"), square)
+  expect not has_same_ground(sketch("10 30 32 12"), square)
+  expect not has_same_ground(sketch("00 20 02"), square)
+}
+
 // One of the 18 dominoes that start in a board of 3 by 3, and the two cells that it covers.
 fn domino(number: Int) -> (Polygon, List<(Int, Int)>) {
   (x, y) = (number % 3, number / 3 % 3)

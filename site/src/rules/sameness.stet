@@ -1,6 +1,6 @@
 // When two solutions count as one. Many addresses open puzzles that look the same, though a figure
 // may be at other coordinates, and a shape's corners may be listed from another of them.
-import ./chain { Chain, Hinge }
+import ./chain { Chain, Hinge, piece_numbers }
 import ./dissection { Dissection }
 import ./grid { Point }
 import ./polygon { slid }
@@ -88,7 +88,7 @@ spec fn lands_on(from: Point, to: Point, by: Point) -> Bool {
 fn have_same_chain(one: Chain, other: Chain, by: Point) -> Bool {
   claim result == is_same_chain(one, other, by)
 
-  pieces = List.filled_by(one.pieces.size, piece => piece)
+  pieces = piece_numbers(one.pieces.size)
   one.grid == other.grid
     and one.pieces.size == other.pieces.size
     and pieces.all(piece => shifts(one.pieces[piece], other.pieces[piece]).has(by))

@@ -29,7 +29,7 @@ pub fn hardest_fit() -> (Dissection, List<Placement>) {
 
 // A whole chain of the puzzle's pieces, with some of these hinges.
 pub fn random_chain(puzzle: Dissection, take hinges: List<Hinge>, seed: Int) -> Chain {
-  var rng = random.new(seed), chain = Chain(puzzle.chain.grid, puzzle.chain.pieces)
+  var rng = random.new(seed), chain = puzzle.chain.without_hinges()
   rng.shuffle(edit hinges)
   for hinge in hinges {
     if not chain.are_joined(hinge.first, hinge.second) { chain.pin(hinge) }

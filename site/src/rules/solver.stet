@@ -1,7 +1,7 @@
 // Finds out whether some answer has all of the player's hinges, so that a hint never talks them out
 // of ones that work, and whether some answer has the same cut lines as their fit.
 import ./berths { Berth, berths_in, berths_on }
-import ./chain { Chain, Hinge }
+import ./chain { Chain, Hinge, piece_numbers }
 import ./dissection { Dissection }
 import ./grid { Placement }
 import ./polygon { Polygon }
@@ -15,7 +15,7 @@ pub fn close(chain: Chain, puzzle: Dissection, pieces_shown: Int = 0) -> Dissect
     found.chain.extends(chain) and found.first == puzzle.first and found.second == puzzle.second
   }
 
-  pieces = List.filled_by(chain.pieces.size, piece => piece)
+  pieces = piece_numbers(chain.pieces.size)
   ways = closings(chain, berths_in(puzzle.second.outline, chain), pieces, chain.possible_hinges())
     .map(closing => (puzzle.moved_pieces(pieces_shown, closing).size, closing))
   for (_, closing) in ways.sorted_by(way => way.0) {
@@ -29,8 +29,12 @@ pub fn close(chain: Chain, puzzle: Dissection, pieces_shown: Int = 0) -> Dissect
 
 // Every way to lay a piece on each of these parts, such that the chain could be made whole.
 pub fn closings_on(parts: [Polygon], chain: Chain) -> List<List<Placement>> {
-  pieces = List.filled_by(chain.pieces.size, piece => piece)
-  closings(chain, berths_on(parts, chain), pieces, chain.possible_hinges())
+  closings(
+    chain,
+    berths_on(parts, chain),
+    piece_numbers(chain.pieces.size),
+    chain.possible_hinges(),
+  )
 }
 
 // Every way to lay the unlaid pieces that tears none of the chain's hinges, and leaves enough of
