@@ -1,9 +1,9 @@
 // The player's hand on the chain. The game hears of a drag only when it ends.
 import ./game
-import ./motion/handling { Grip }
-import ./motion/rig { Pose }
+import ./motion/handling { Gesture, Grip }
+import ./motion/rig { Pose, Stance }
 import ./motion/vector { Vector }
-import ./rules/grid { Placement, Point, cell_side }
+import ./rules/grid { Point, cell_side }
 
 // A press that stays within this distance is a tap.
 const tap_range = 12.0
@@ -52,8 +52,7 @@ pub fn release(pointer_id: Int, is_backward: Bool) {
   ended = @drag else return
   if ended.pointer_id != pointer_id { return }
   if ended.has_moved {
-    first_figure = game.puzzle.first.outline
-    put_down(handling.settle_drop(game.rig, ended.pose, ended.grip.piece, game.board, first_figure))
+    put_down(ended.pose, ended.grip.piece, :drag(game.puzzle.first.outline))
   } else {
     turn(ended.grip.piece, is_backward)
   }
@@ -77,17 +76,17 @@ task cancel_stale_drag {
 pub fn turn(piece: Int, is_backward: Bool) {
   var turned = resting_pose()
   handling.turn(game.rig, edit turned, piece, if is_backward { -1 } else { 1 })
-  put_down(handling.settle(game.rig, turned, piece, game.board))
+  put_down(turned, piece, :step)
 }
 
 pub fn slide(piece: Int, across: Int, down: Int) {
   var slid = resting_pose()
   step = Point { x: across * cell_side, y: down * cell_side }
   handling.slide(game.rig, edit slid, piece, Vector.of(game.board.chain.grid, step))
-  put_down(handling.settle(game.rig, slid, piece, game.board))
+  put_down(slid, piece, :step)
 }
 
-fn put_down(wanted: [Placement]) {
-  game.move_to(wanted)
+fn put_down(let_go: [Stance], piece: Int, gesture: Gesture) {
+  game.move_to(handling.settle(game.rig, let_go, piece, game.board, gesture))
   @drag = none
 }

@@ -8,7 +8,7 @@ import ../rules/grid { Placement, Point }
 import ../rules/polygon { fills, first_corner }
 import ../rules/puzzles { Code }
 import ../rules/samples { every_kind }
-import ./handling { settle_drop }
+import ./handling { settle }
 import ./rig { Rig }
 import ./scene { placed_outline }
 import ./vector { Vector }
@@ -63,7 +63,7 @@ fn dropped(
   wanted[piece] = near
   var pose = rig.pose(wanted)
   pose[piece].middle += Vector { x: miss.0, y: miss.1 }
-  after.move_to(settle_drop(rig, pose, piece, board, puzzle.first.outline))
+  after.move_to(settle(rig, pose, piece, board, :drag(puzzle.first.outline)))
   after
 }
 

@@ -14,6 +14,10 @@ const slack = 70.0
 // How near a corner of the outline has to be to draw a piece in.
 const magnet_range = 72.0
 
+// How a piece was moved. A key or a click makes a step. Only a drag takes notice of holes, and it
+// looks for them in the first figure too.
+pub type Gesture = step | drag(first_figure: Polygon)
+
 // The point of a piece that's held. Pieces that are `firm` stay put when it's pulled.
 pub type Grip { pub readonly piece: Int, offset: Vector, firm: List<Int> }
 
@@ -74,65 +78,58 @@ fn branch(rig: Rig, piece: Int) -> List<Int> {
   pieces
 }
 
-// Where the board's pieces come to rest, when one is let go in this pose.
-pub fn settle(rig: Rig, pose: [Stance], piece: Int, board: Board) -> List<Placement> {
-  handle = rig.chain.handles[piece]
-  var wanted = board.placements
-  for other in branch(rig, handle) {
-    wanted[other].turn =
-      rounded(pose[other].angle / rig.step_angle()).floor_mod(rig.chain.grid.steps)
-  }
-
-  steps = wanted[handle].turn
-  wanted[handle] = resting_place(board, handle, steps, shift_of(rig, pose, handle, steps))
-  wanted
-}
-
-// The same for a piece that's been dragged. Unless it hangs from a pin, it goes into a hole that it
-// exactly fills, from as far as it would go to a place on the grid.
-pub fn settle_drop(
+// Where the board's pieces come to rest, when one is let go in this pose. Its handle goes into a
+// hole, or else into a corner of the outline, or else to the nearest place on the grid.
+pub fn settle(
   rig: Rig,
   pose: [Stance],
   piece: Int,
   board: Board,
-  first_figure: Polygon,
+  gesture: Gesture,
 ) -> List<Placement> {
-  var wanted = settle(rig, pose, piece, board)
-  if rig.chain.handles[piece] != piece { return wanted }
-  (grid, steps) = (rig.chain.grid, wanted[piece].turn)
-  shape = grid.place_all(rig.chain.pieces[piece], Placement { turn: steps })
-  var others = List<Polygon>()
-  for other, corners in board.chain.laid(board.placements) {
-    if rig.chain.handles[other] != piece { others.push(corners) }
+  (grid, handle) = (rig.chain.grid, rig.chain.handles[piece])
+  var wanted = board.placements
+  for other in branch(rig, handle) {
+    wanted[other].turn = rounded(pose[other].angle / rig.step_angle()).floor_mod(grid.steps)
   }
 
-  shift = shift_of(rig, pose, piece, steps)
-  nearest = holes_for(shape, [first_figure, board.outline], others)
-    .filter(hole => (shift - Vector.of(grid, hole)).on_grid(grid, cell_side) == Point {})
-    .min_by(hole => (shift - Vector.of(grid, hole)).length())
-  if nearest is some(hole) { wanted[piece].shift = hole }
+  steps = wanted[handle].turn
+  shift = pose[handle].middle - rig.middles[handle].turned(F64(steps) * rig.step_angle())
+  wanted[handle].shift = into_hole(board, piece, steps, shift, gesture)
+    else into_corner(board, handle, steps, shift)
+    else shift.on_grid(grid, cell_side)
   wanted
 }
 
-// How far a piece has slid in this pose, if it's turned by these steps.
-fn shift_of(rig: Rig, pose: [Stance], piece: Int, steps: Int) -> Vector {
-  pose[piece].middle - rig.middles[piece].turned(F64(steps) * rig.step_angle())
+// A dragged piece goes into a hole that it exactly fills, unless it hangs from a pin. It goes in
+// from as far as it would go to a place on the grid.
+fn into_hole(board: Board, piece: Int, steps: Int, shift: Vector, gesture: Gesture) -> Point? {
+  :drag(first_figure) = gesture else return none
+  (chain, grid) = (board.chain, board.chain.grid)
+  if chain.handles[piece] != piece { return none }
+  shape = grid.place_all(chain.pieces[piece], Placement { turn: steps })
+  var others = List<Polygon>()
+  for other, corners in chain.laid(board.placements) {
+    if chain.handles[other] != piece { others.push(corners) }
+  }
+
+  holes_for(shape, [first_figure, board.outline], others)
+    .filter(hole => (shift - Vector.of(grid, hole)).on_grid(grid, cell_side) == Point {})
+    .min_by(hole => (shift - Vector.of(grid, hole)).length())
 }
 
-// The nearest place on the grid. Dudeney's square isn't on the grid, so its corners draw a piece
-// in.
-fn resting_place(board: Board, piece: Int, steps: Int, shift: Vector) -> Placement {
-  grid = board.chain.grid
-  corners = board.chain.pieces[piece]
-  on_grid = Placement { turn: steps, shift: shift.on_grid(grid, cell_side) }
-  if board.outline.all(corner => corner.x % cell_side == 0) { return on_grid }
+// The grid can't line a piece up with an outline that's off it, as Dudeney's square is. So the
+// corners of such an outline draw a piece in.
+fn into_corner(board: Board, piece: Int, steps: Int, shift: Vector) -> Point? {
+  if board.outline.all(corner => corner.is_on_grid()) { return none }
+  (grid, corners) = (board.chain.grid, board.chain.pieces[piece])
   in_corners = corners.flat_map(from => board.outline.map(to => grid.taking(from, to, steps)))
   places = in_corners.map(place => ((Vector.of(grid, place.shift) - shift).length(), place))
   for (distance, place) in places.sorted_by(it => it.0) {
     if distance > magnet_range { break }
     var room = Room(board.outline)
-    if room.admit(grid.place_all(corners, place)) { return place }
+    if room.admit(grid.place_all(corners, place)) { return place.shift }
   }
 
-  on_grid
+  none
 }

@@ -43,7 +43,7 @@ test "a dropped chain clicks to the nearest steps and cells" {
   var pose = rig.pose(board.placements)
   swing(rig, edit pose, 2, Vector { x: 200.0 }, -1.2)
   slide(rig, edit pose, 2, Vector { x: 130.0, y: -60.0 })
-  wanted = settle(rig, pose, 2, board)
+  wanted = settle(rig, pose, 2, board, :step)
   expect wanted[0].shift == Point { x: 100, y: -100 } and wanted.map(it => it.turn) == [0, 0, 3]
 }
 
@@ -54,7 +54,7 @@ test "on the triangular grid too, a dropped chain clicks to the nearest place" {
 
   // Home is 55 away, and the two places in the row above are 59 away.
   slide(rig, edit pose, 0, Vector { y: -55.0 })
-  expect settle(rig, pose, 0, board)[0] == Placement {}
+  expect settle(rig, pose, 0, board, :step)[0] == Placement {}
 }
 
 test "a piece that's off the grid is drawn into its corner of the outline" {
@@ -62,7 +62,8 @@ test "a piece that's off the grid is drawn into its corner of the outline" {
   rig = Rig(classic.chain)
   var pose = rig.pose(classic.closing)
   slide(rig, edit pose, 0, Vector { x: each(-50.0, 0.0, 50.0), y: each(-50.0, 0.0, 50.0) })
-  expect settle(rig, pose, 0, Board(classic.chain, classic.second.outline))[0] == classic.closing[0]
+  board = Board(classic.chain, classic.second.outline)
+  expect settle(rig, pose, 0, board, :step)[0] == classic.closing[0]
 }
 
 test "pins hold through any drag, and the drawn chain comes to rest" (pulls: [(u8, i8, i8); 6]) {
@@ -103,7 +104,7 @@ test "any chain, whole or in parts, keeps its pins and its shapes as it's dragge
       expect shapes_hold(rig, pose) and shapes_hold(rig, springs.pose)
 
       // What's drawn at rest is the exact position that the proofs are about.
-      board.move_to(settle(rig, pose, piece, board))
+      board.move_to(settle(rig, pose, piece, board, :step))
       pose = rig.pose(board.placements)
       expect is_copy(chain.grid, rig.shapes(pose).flatten(), chain.laid(board.placements).flatten())
     }
@@ -120,7 +121,7 @@ test "every kind of puzzle can be turned and carried into its outline" {
     turn(rig, edit pose, piece, puzzle.closing[piece].turn - board.placements[piece].turn)
     near_miss = rig.pose(puzzle.closing)[0].middle + Vector { x: 25.0, y: -25.0 }
     slide(rig, edit pose, piece, near_miss - pose[0].middle)
-    board.move_to(settle(rig, pose, piece, board))
+    board.move_to(settle(rig, pose, piece, board, :step))
   }
 
   expect board.placements == puzzle.closing and board.fitted().size == puzzle.closing.size

@@ -13,6 +13,7 @@ pub Point is Json
 pub fn Point.plus(self, other: Point) -> Point { Point { x: @x + other.x, y: @y + other.y } }
 pub fn Point.minus(self, other: Point) -> Point { Point { x: @x - other.x, y: @y - other.y } }
 pub fn Point.negated(self) -> Point { Point { x: -@x, y: -@y } }
+pub fn Point.is_on_grid(self) -> Bool { @x % cell_side == 0 and @y % cell_side == 0 }
 
 // Twice the area of a triangle. It's positive if the corners run clockwise on the screen, negative
 // in a mirror, and zero if they're in line.
