@@ -15,9 +15,6 @@ var drag: Drag? = none
 // The piece that the Turn buttons act on.
 pub var chosen = 0
 
-// Whether the latest press on the mat began on a piece.
-var is_piece_press = false
-
 pub live held = @drag?.grip.piece
 pub live pose = @drag?.pose else resting_pose()
 
@@ -32,14 +29,7 @@ pub fn grab(piece: Int, pointer_id: Int, at: Vector) {
   @chosen = piece
 }
 
-// The mat hears of each press after the piece or the ring that it's on.
-pub fn note_press(pointer_id: Int) { @is_piece_press = @drag?.pointer_id == pointer_id }
-
-// A tap's click goes to whatever is under the finger once the piece has turned, which may be a new
-// ring. A click with no count, such as a screen reader's, comes of no press at all.
-pub fn has_used(click: PointerEvent) -> Bool { @is_piece_press and click.click_count > 0 }
-
-pub fn focus_chosen() { Window.focus_match(".mat .piece", @chosen) }
+pub fn is_holding_with(pointer_id: Int) -> Bool { @drag?.pointer_id == pointer_id }
 
 pub fn move(pointer_id: Int, to: Vector) {
   if edit @drag is some(drag) and drag.pointer_id == pointer_id {
@@ -60,7 +50,7 @@ pub fn release(pointer_id: Int, is_backward: Bool) {
 
 // The browser has taken this pointer away, which may be a palm and not the one that's dragging.
 pub fn lose(pointer_id: Int) {
-  if @drag?.pointer_id == pointer_id { cancel() }
+  if is_holding_with(pointer_id) { cancel() }
 }
 
 // The chain springs back to where it was.

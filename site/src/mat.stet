@@ -8,6 +8,7 @@ import ./rules/board { Mark }
 import ./rules/chain { Hinge }
 import ./rules/grid { Grid, Point }
 import ./sockets { Sockets }
+import ./stray_taps
 
 live grid = game.board.chain.grid
 
@@ -22,7 +23,7 @@ pub view Mat() {
     viewBox={view_box(camera.bounds)}
     role="group"
     aria-label="The mat"
-    on.pointerdown={hand.note_press(event.id)}
+    on.pointerdown={stray_taps.watch(event)}
   >
     <Ruling grid={@grid}/>
     <Outline kind="first-figure" name={game.puzzle.first.name} corners={game.puzzle.first.outline}/>

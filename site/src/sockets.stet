@@ -3,11 +3,11 @@ import widgets/floating
 import widgets/menus
 import ./drawing { paint, pair_name, points_text, view_box }
 import ./game
-import ./hand
 import ./motion/vector { Bounds, Vector, drawn }
 import ./rules/board { Mark }
 import ./rules/chain { Hinge }
 import ./rules/grid { Point, cell_side }
+import ./stray_taps
 
 // A ring, where it is on the mat, and the hinges that could go there.
 data Socket { at: Point, name: Text, hinges: List<Hinge>, is_in_outline: Bool }
@@ -77,7 +77,7 @@ pub view Sockets() {
       tabindex="0"
       aria-label="{purpose} at {name}"
       aria-haspopup={if hinges.size > 1 { "menu" }}
-      on.click={if hand.has_used(event) { hand.focus_chosen() } else { press(socket) }}
+      on.click={stray_taps.unless_stray(event, () => press(socket))}
       // Enter may still be down from the button that sent the focus here.
       on.keydown.enter.prevent={if not event.repeat { press(socket) }}
       on.keydown.space.prevent={press(socket)}
