@@ -158,11 +158,22 @@ pub fn open(new_code: Code, take new_puzzle: Dissection) {
 pub fn start_over() {
   match @ending {
     none => set_board_aside()
-    some(ending) => if not ending.is_revealed { @history.clear() }
+    // The board on the mat is the answer's. The player's own was set aside when Answer replaced it.
+    some(ending) if ending.is_revealed => {}
+    // A solved puzzle begins afresh.
+    some(_) => @history.clear()
   }
 
   drafts.forget(@code)
   begin(empty_board())
+}
+
+pub fn show_answer() {
+  if @ending is not none { return }
+  _ = @guide.follow(@board)
+  set_board_aside()
+  @board = Board(@guide.solution.chain, @board.outline)
+  @ending = Ending { solution: @guide.solution, since: playback.seconds, is_revealed: true }
 }
 
 // Start over or Answer may be a slip, so Undo can bring back the board that it replaces.
@@ -184,12 +195,4 @@ pub fn give_hint() {
   // Unless it's about a fit, the ring that it marks is in the first figure.
   if hint.basis == :hinges and hint.clue is :pin(_) | :unpin(_) { bring_home() }
   @remark = :hint(hint)
-}
-
-pub fn show_answer() {
-  if @ending is not none { return }
-  _ = @guide.follow(@board)
-  set_board_aside()
-  @board = Board(@guide.solution.chain, @board.outline)
-  @ending = Ending { solution: @guide.solution, since: playback.seconds, is_revealed: true }
 }
