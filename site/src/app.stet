@@ -2,10 +2,11 @@
 import icons
 import widgets/toasts
 import widgets/tooltips
-import ./bench { Bench, IconButton }
+import ./bench { Bench }
 import ./chooser { Chooser }
 import ./drawing { Loop }
 import ./help { Help }
+import ./icon_button { IconButton }
 import ./playback
 import ./shelf { Shelf }
 import ./sockets { PairMenu }

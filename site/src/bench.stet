@@ -1,19 +1,16 @@
 // The mat, with the puzzle's title above it and the next thing to do below.
 import icons { Icon }
-import page
 import ./advice { advice }
 import ./chooser
 import ./drawing { paint }
 import ./game
 import ./hand
+import ./icon_button { IconButton }
 import ./mat { Mat }
-import ./sockets
+import ./nearly { MendButton, Shield }
 
 live pinned = game.board.chain.hinges.size
 live needed = game.board.chain.pieces.size - 1
-
-// Where "Do it for me" was, for a second after it has moved pieces.
-var shielded: page.Rect? = none
 
 pub view Bench() {
   <section tabindex="-1" class="bench dark" class.finished={game.ending is not none}>
@@ -46,9 +43,7 @@ view Moves() {
   color = paint(hand.chosen).name
 
   <div class="moves">
-    if game.verdict is some(:nearly(_)) {
-      <button class="primary mend" on.click={mend()}>"Do it for me"</button>
-    }
+    <MendButton/>
     <div class="turner {paint(hand.chosen).name}">
       <IconButton
         icon={icons.rotate_ccw}
@@ -73,38 +68,6 @@ view Moves() {
   </div>
 }
 
-fn mend() {
-  place = page.rect(".mend") else panic("the button isn't drawn")
-  if game.mend_fit() {
-    shield(place)
-    sockets.focus_outline()
-  }
-}
-
-action shield(place: page.Rect) {
-  restart if running
-
-  @shielded = place
-  await sleep(1s)
-  @shielded = none
-}
-
-// Takes a second press, which would land on whatever has come in the button's place. A finger that
-// lifts after the shield has gone would still click, so its touch is canceled as it begins.
-view Shield() {
-  place = @shielded else return
-
-  <div
-    class="shield"
-    style.left="{place.x}px"
-    style.top="{place.y}px"
-    style.width="{place.width}px"
-    style.height="{place.height}px"
-    on.mousedown={event.prevent_default()}
-    on.touchstart={event.prevent_default()}
-  ></div>
-}
-
 view Afterward() {
   <div class="moves">
     <button on.click={game.start_over()}>"Try it again"</button>
@@ -112,8 +75,4 @@ view Afterward() {
       "Next puzzle"<Icon name={icons.arrow_right}/>
     </button>
   </div>
-}
-
-pub view IconButton(icon: icons.Drawing, label: Str, ...button) {
-  <button class="icon" aria-label={label} data-tip={label} ...><Icon name={icon}/></button>
 }
