@@ -48,12 +48,12 @@ view Moves() {
       <IconButton
         icon={icons.rotate_ccw}
         label="Turn {color} left"
-        on.click={hand.turn(hand.chosen, true)}
+        on.click={hand.turn(hand.chosen, :left)}
       />
       <IconButton
         icon={icons.rotate_cw}
         label="Turn {color} right"
-        on.click={hand.turn(hand.chosen, false)}
+        on.click={hand.turn(hand.chosen, :right)}
       />
     </div>
     <IconButton

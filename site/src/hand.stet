@@ -8,6 +8,11 @@ import ./rules/grid { Point, cell_side }
 // A press that stays within this distance is a tap.
 const tap_range = 12.0
 
+pub table Direction | steps: Int {
+  left              | -1
+  right             | 1
+}
+
 type Drag { grip: Grip, pointer_id: Int, start: Vector, pose: Pose, has_moved: Bool = false }
 
 var drag: Drag? = none
@@ -38,13 +43,14 @@ pub fn move(pointer_id: Int, to: Vector) {
   }
 }
 
-pub fn release(pointer_id: Int, is_backward: Bool) {
+// If the press was only a tap, it turns the piece in this direction.
+pub fn release(pointer_id: Int, direction: Direction) {
   ended = @drag else return
   if ended.pointer_id != pointer_id { return }
   if ended.has_moved {
     put_down(ended.pose, ended.grip.piece, :drag(game.puzzle.first.outline))
   } else {
-    turn(ended.grip.piece, is_backward)
+    turn(ended.grip.piece, direction)
   }
 }
 
@@ -63,9 +69,9 @@ task cancel_stale_drag {
   cancel()
 }
 
-pub fn turn(piece: Int, is_backward: Bool) {
+pub fn turn(piece: Int, direction: Direction) {
   var turned = resting_pose()
-  handling.turn(game.rig, edit turned, piece, if is_backward { -1 } else { 1 })
+  handling.turn(game.rig, edit turned, piece, direction.steps)
   put_down(turned, piece, :step)
 }
 

@@ -27,8 +27,8 @@ pub fn open() { @is_open = true }
 pub fn press_key(event: KeyEvent) {
   shortcut = @listener.press(event, commands) else return
   match shortcut {
-    :turn_left => hand.turn(hand.chosen, true)
-    :turn_right => hand.turn(hand.chosen, false)
+    :turn_left => hand.turn(hand.chosen, :left)
+    :turn_right => hand.turn(hand.chosen, :right)
     :go_back => game.bring_home()
     :undo => game.take_back()
     // A hint can't be taken back, so a key that's held gives just one.

@@ -2,7 +2,7 @@
 import ./camera
 import ./drawing { Hinges, paint, points_text, view_box }
 import ./game
-import ./hand
+import ./hand { Direction }
 import ./motion/vector { Bounds, Vector, drawn }
 import ./rules/board { Mark }
 import ./rules/chain { Hinge }
@@ -62,15 +62,19 @@ view Piece(piece: Int, points: Str) {
     on.keydown={press_key(piece, event)}
     on.pointerdown={if event.button == 0 { hand.grab(piece, event.id, camera.point_of(event)) }}
     on.pointermove={if hand.held == piece { hand.move(event.id, camera.point_of(event)) }}
-    on.pointerup={hand.release(event.id, event.shift)}
+    on.pointerup={hand.release(event.id, direction_for(event.shift))}
     on.pointercancel={hand.lose(event.id)}
   />
+}
+
+fn direction_for(is_shift_down: Bool) -> Direction {
+  if is_shift_down { :left } else { :right }
 }
 
 fn press_key(piece: Int, event: KeyEvent) {
   if event.ctrl or event.alt or event.meta { return }
   match event.key {
-    "Enter" | " " => hand.turn(piece, event.shift)
+    "Enter" | " " => hand.turn(piece, direction_for(event.shift))
     "ArrowLeft" => hand.slide(piece, -1, 0)
     "ArrowRight" => hand.slide(piece, 1, 0)
     "ArrowUp" => hand.slide(piece, 0, -1)

@@ -12,8 +12,8 @@ import ./stray_taps
 // A ring, where it is on the mat, and the hinges that could go there.
 data Socket { at: Point, name: Text, hinges: List<Hinge>, is_in_outline: Bool }
 
-live sockets =
-  sockets_for(game.board.reachable_hinges(), false) + sockets_for(game.board.matches(), true)
+live sockets = sockets_for(game.board.reachable_hinges(), is_in_outline: false)
+  + sockets_for(game.board.matches(), is_in_outline: true)
 
 // Each figure's rings are numbered from its top.
 fn sockets_for(hinges: [Hinge], is_in_outline: Bool) -> List<Socket> {

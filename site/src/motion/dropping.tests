@@ -21,7 +21,7 @@ const misses = [(0.0, 0.0), (45.0, 0.0), (-30.0, 35.0), (-20.0, -40.0)]
 
 // The loose pieces, filling the outline or else the first figure.
 fn filled(puzzle: Dissection, is_in_outline: Bool) -> Board {
-  var board = Board(puzzle.chain.without_hinges(), placed_outline(puzzle, false))
+  var board = Board(puzzle.chain.without_hinges(), placed_outline(puzzle, is_tall: false))
   shift = board.outline_shift(puzzle)
   if is_in_outline {
     board.move_to(puzzle.closing.map(placement => placement.slid(shift)))
@@ -71,7 +71,7 @@ test "a loose piece goes into any hole that it exactly fills, and is saved there
   set_time_limit(240s)
   codes = with_diamonds + every_kind
   puzzle = codes[each(0..codes.size)].build()
-  full = filled(puzzle, each(true, false))
+  full = filled(puzzle, is_in_outline: each(true, false))
   for owner, hole in full.chain.laid(full.placements) {
     for (piece, way) in ways_to_fill(hole, full.chain) {
       // A twin leaves its own place to the hole's owner, or else it's picked up from the hole
@@ -99,7 +99,7 @@ test "a loose piece goes into any hole that it exactly fills, and is saved there
 
 test "a hole draws in no piece that's dropped nearer to the next cell" {
   puzzle = Code.fresh(5, 848258).build()
-  board = filled(puzzle, true)
+  board = filled(puzzle, is_in_outline: true)
   for (piece, way) in ways_to_fill(board.chain.laid(board.placements)[4], board.chain) {
     landed = dropped(puzzle, board, piece, way, each((60.0, 0.0), (0.0, -60.0))).placements[piece]
     expect landed != way and landed.shift.x % 100 == 0 and landed.shift.y % 100 == 0

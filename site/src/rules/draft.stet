@@ -28,7 +28,7 @@ pub fn Draft.new(board: Board, puzzle: Dissection) -> Draft {
   }
 }
 
-// What's saved may have been damaged, or be from a release in which the code meant another puzzle.
+// What's saved may have been damaged, so it's checked against the puzzle.
 pub fn Draft.restore(self, puzzle: Dissection) -> Board? {
   claim if result is some(board) {
     board.chain.pieces == puzzle.chain.pieces

@@ -1,5 +1,6 @@
+import ./areas { double_area }
 import ./mesh { outline_of, tiles_in }
-import ./polygon { double_area, fills, way_into }
+import ./polygon { fills, way_into }
 
 test "every figure is one piece made of whole tiles, with its family's area" {
   Family { grid, figures, .. } = families[each(0..families.size)]

@@ -22,10 +22,6 @@ pub fn edges(polygon: [Point]) -> List<Edge> {
 
 pub fn slid(polygon: [Point], by: Point) -> Polygon { polygon.map(corner => corner.plus(by)) }
 
-pub fn double_area(polygon: [Point]) -> Int {
-  edges(polygon).sum(side => twist(Point {}, side.from, side.to))
-}
-
 // A point on a side that two polygons share is covered by just one of them.
 pub fn covers(polygon: [Point], point: Point) -> Bool {
   claim result == (winding(sides_of(polygon), Spot.at(point)) != 0)

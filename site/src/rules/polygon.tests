@@ -1,3 +1,4 @@
+import ./areas { double_area }
 import ./figures { facing_back, families }
 import ./puzzles { Code, fewest_pieces, most_pieces }
 

@@ -1,6 +1,7 @@
+import ./areas { double_area }
 import ./mesh { tiles_in }
 import ./grid { Grid }
-import ./polygon { Polygon, double_area }
+import ./polygon { Polygon }
 
 fn tiles_under(grid: Grid, shapes: [Polygon]) -> List<(Int, Int)> {
   sums = shapes.flat_map(shape => tiles_in(grid, shape)).map(tile => tile.corner_sum())

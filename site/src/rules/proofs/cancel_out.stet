@@ -120,10 +120,10 @@ proof fn winding_settles(nudge: Nudge, corner: Point, edges: [Edge]) {
 
 // The rays are level, so a level line's four spots see the edges that aren't on it.
 proof fn four_spots_see_an_edge(line: Line, edge: Edge) {
-  claim line.nudge(true, -1).crossing(line.corner, edge)
-      - line.nudge(true, 1).crossing(line.corner, edge)
-      - line.nudge(false, -1).crossing(line.corner, edge)
-      + line.nudge(false, 1).crossing(line.corner, edge)
+  claim line.nudge(is_ahead: true, -1).crossing(line.corner, edge)
+      - line.nudge(is_ahead: true, 1).crossing(line.corner, edge)
+      - line.nudge(is_ahead: false, -1).crossing(line.corner, edge)
+      + line.nudge(is_ahead: false, 1).crossing(line.corner, edge)
     == if line.y == 0 {
       departure(edge, line.corner) - line.departure(edge)
     } else {
@@ -133,10 +133,10 @@ proof fn four_spots_see_an_edge(line: Line, edge: Edge) {
 
 proof fn four_spots_see_all_edges(line: Line, edges: [Edge]) {
   spec along = edges.sum(edge => line.departure(edge))
-  claim line.nudge(true, -1).winding(line.corner, edges)
-      - line.nudge(true, 1).winding(line.corner, edges)
-      - line.nudge(false, -1).winding(line.corner, edges)
-      + line.nudge(false, 1).winding(line.corner, edges)
+  claim line.nudge(is_ahead: true, -1).winding(line.corner, edges)
+      - line.nudge(is_ahead: true, 1).winding(line.corner, edges)
+      - line.nudge(is_ahead: false, -1).winding(line.corner, edges)
+      + line.nudge(is_ahead: false, 1).winding(line.corner, edges)
     == if line.y == 0 { departures(edges, line.corner) - along } else { along }
 
   if edges.last() is some(last) {
@@ -150,10 +150,10 @@ proof fn line_is_balanced(line: Line, edges: [Edge]) {
   claim edges.sum(edge => line.departure(edge)) == 0
 
   four_spots_see_all_edges(line, edges)
-  winding_settles(line.nudge(true, -1), line.corner, edges)
-  winding_settles(line.nudge(true, 1), line.corner, edges)
-  winding_settles(line.nudge(false, -1), line.corner, edges)
-  winding_settles(line.nudge(false, 1), line.corner, edges)
+  winding_settles(line.nudge(is_ahead: true, -1), line.corner, edges)
+  winding_settles(line.nudge(is_ahead: true, 1), line.corner, edges)
+  winding_settles(line.nudge(is_ahead: false, -1), line.corner, edges)
+  winding_settles(line.nudge(is_ahead: false, 1), line.corner, edges)
 }
 
 // Where one edge stops, another starts along the same line.
