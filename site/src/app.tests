@@ -1,7 +1,24 @@
 import test_tabs { css, open_tab, wait }
-import ./playing { corners, lay, open_puzzle, sentence }
+import ./playing { blue, corner_at, corners, lay, open_puzzle, sentence }
 
 with test_tabs
+
+test "the first puzzle is solved just as README.md says" {
+  set_time_limit(120s)
+  tab = open_puzzle("3-34")
+  expect List.filled_by(6, i => corner_at(tab, i + 1)).min_by(it => it.1) == corner_at(tab, 1)
+  tab.click("Pin red and yellow at corner 1")
+  expect tab.is_visible("1 of 2 hinges") and corners(tab, blue).min() == corner_at(tab, 4)
+  tab.click("Pin yellow and blue at corner 4")
+  expect sentence(tab).starts_with("That's one chain.")
+  for color in ["blue", "blue", "yellow", "yellow"] {
+    wait(2s)
+    tab.click("The {color} piece")
+  }
+
+  expect sentence(tab) == "Solved! The heart swings into the fish."
+  expect tab.is_visible("Next puzzle")
+}
 
 test "the emblem swings from Dudeney's square to his triangle, and back" {
   tab = open_tab("/")
